@@ -1,0 +1,52 @@
+// A slow, plain model that's written from SPEC.md, and small vessels to try it on. It calls nothing
+// of the code's.
+import ./survey { Condition, Height, Opening }
+
+// With so few compartments and heights, generated vessels are full of loops and ties.
+pub const compartment_count = 6
+pub type Place = Int where 0 <= it < compartment_count
+type LowHeight = Int where -2 <= it <= 5
+
+pub data Gap { a: Place, b: Place, height: LowHeight, condition: Condition }
+
+pub fn opening(
+  id: Int,
+  a: Int,
+  b: Int,
+  height_mm: Height,
+  condition: Condition = :open,
+) -> Opening {
+  Opening { id, name: "opening {id}", compartment_a: a, compartment_b: b, height_mm, condition }
+}
+
+pub fn openings_of(gaps: [Gap]) -> List<Opening> {
+  List.filled_by(gaps.size, at => {
+    gap = gaps[at]
+    opening(100 + at, gap.a, gap.b, gap.height, gap.condition)
+  })
+}
+
+// The compartments that are wet while the water stands at `level`.
+fn wet_at(openings: [Opening], leak: Int, level: Int) -> Set<Int> {
+  under_water = openings.filter(gap => gap.condition != :watertight and gap.height_mm <= level)
+  var wet = Set<Int>(), size_before = 0
+  wet.add(leak)
+  while wet.size > size_before {
+    size_before = wet.size
+    for gap in under_water {
+      if wet.has(gap.compartment_a) { wet.add(gap.compartment_b) }
+      if wet.has(gap.compartment_b) { wet.add(gap.compartment_a) }
+    }
+  }
+
+  wet
+}
+
+// Raises the water from one opening's height to the next, until `target` is wet.
+pub fn height_to_reach(openings: [Opening], leak: Int, target: Int) -> Int? {
+  for level in Set.of(openings.map(gap => Int(gap.height_mm))).keys().sorted() {
+    if wet_at(openings, leak, level).has(target) { return level }
+  }
+
+  none
+}
