@@ -1,12 +1,17 @@
 // Who is calling, and which rows they may reach. A statement takes each table from one of these
 // functions, and the library adds the owner's condition, so a handler can't forget it.
 
+import error
 import json { Json }
 import keys
 import sql { Row }
 import server/auth
-import server/http { Staff }
+import server/db { Tx }
+import server/http { SignedIn, Staff }
+import server/owned
+import server/row_ids
 import server/tables
+import server/verbs
 
 // ## Signing in
 
@@ -49,3 +54,96 @@ Accounts is tables.OfMember {
 pub fn accounts_for_admin(admin: Staff<Text>) -> sql.Writable<Accounts, sql.Everyone> {
   Accounts.whole().for_staff(admin)
 }
+
+pub data Profile is Json, Row { id: Int, name: Text, role: Role }
+
+// The surveyors and boatyards, whom any owner may look up and engage.
+pub fn directory() -> sql.Rows<Profile> {
+  Accounts.whole().any_owner_read<Profile>("role in ('surveyor', 'boatyard')")
+}
+
+// ## Callers
+// Whoever isn't a party to the vessel in the path gets 404, as if it didn't exist, and a party in
+// the wrong role gets 403. In a change, admitting a party also locks the vessel.
+
+pub type Aboard {}
+pub Aboard is auth.TenantKind { name = "vessel" }
+
+data InVessel { vessel: Int }
+
+pub check Party { vessel: owned.TenantOf<Aboard>, pub readonly account: auth.Owner }
+
+pub Party is verbs.Caller<Text> {
+  checks = ["party"]
+  may_write = false
+  fn admit(take by: SignedIn<Text>, given: InVessel, edit tx: Tx) -> Party {
+    admit_party(edit tx, by, given)
+  }
+}
+
+fn admit_party(edit tx: Tx, by: SignedIn<Text>, given: InVessel) -> Party {
+  (vessel, _) = Parties.admit_in(edit tx, by.owner(), "{given.vessel}")
+  Party { vessel, account: by.owner() }
+}
+
+// No route changes an account's role, so the one that was read at sign-in still holds.
+fn check_role(by: SignedIn<Text>, role: Role) {
+  if by.role != Int(role) { fail error.forbidden("your role may not do that") }
+}
+
+pub check Owner { pub readonly party: Party }
+
+pub Owner is verbs.Caller<Text> {
+  checks = ["party", "owner"]
+  fn admit(take by: SignedIn<Text>, given: InVessel, edit tx: Tx) -> Owner {
+    party = admit_party(edit tx, by, given)
+    check_role(by, :owner)
+    Owner { party }
+  }
+}
+
+// ## Vessels and their parties
+
+pub type Vessels {}
+
+Vessels is tables.OfTenant {
+  Tenant = Aboard
+  name = "vessel"
+  tenant_column = "id"
+}
+
+pub Vessels is row_ids.Table {
+  Key = Int
+  fn column() -> row_ids.Column { Vessels.whole().ids_in("id") }
+}
+
+pub type Parties {}
+
+Parties is tables.OfTenant {
+  Tenant = Aboard
+  name = "party"
+  tenant_column = "vessel_id"
+}
+
+Parties is tables.Admits { member_column = "account_id" }
+
+pub fn vessels_of(caller: SignedIn<Text>) -> sql.Rows<Vessels> {
+  Vessels.readable_in(Parties.tenants_of(caller.owner()))
+}
+
+// Adds a vessel, with the caller as its owner.
+pub fn add_vessel(edit tx: Tx, caller: SignedIn<Text>, name: Str) -> Owner {
+  check_role(caller, :owner)
+  account = caller.owner()
+  vessel = Vessels.add_tenant(edit tx, "name = {name}")
+  tx.execute("insert into {Parties.writable(vessel)} (account_id) values ({account.id}::bigint)")
+  Owner { party: Party { vessel, account } }
+}
+
+pub fn Party.own_vessel(self) -> sql.Rows<Vessels> { Vessels.readable(@vessel) }
+
+pub fn Party.profiles(self) -> sql.Rows<Profile> {
+  Accounts.readable_of_members(Parties.members_of(@vessel))
+}
+
+pub fn Owner.parties(self) -> sql.Writable<Parties> { Parties.writable(@party.vessel) }

@@ -21,5 +21,18 @@ pub Migrations is db.Schema {
         insert into account (name, role) values ('admin', 'admin')
         """,
     ),
+    // A party is someone who may see a vessel: its owner, or a surveyor or a boatyard they've
+    // engaged.
+    db.step(
+      "create_vessel",
+      """
+        create table vessel (id bigserial primary key, name text not null);
+        create table party (
+          vessel_id bigint not null references vessel,
+          account_id bigint not null references account,
+          primary key (vessel_id, account_id));
+        create index party_by_account on party (account_id, vessel_id)
+        """,
+    ),
   ]
 }

@@ -1,7 +1,10 @@
+import sql
+import tasks
+import server/access_test { Customer }
 import server/db { Schema }
 import server/scenarios { anonymous }
 import server/test_db
-import ./scenes { add_person, admin }
+import ./scenes { add_person, add_ship, admin }
 
 with scenarios
 with Keys, KeyChecks = scenes.server_keys()
@@ -29,4 +32,73 @@ test "an account needs a name and a known role" {
     expect admin().post("/accounts", `{"name":"Kim","role":"captain"}`).status() == 400
     expect admin().post("/accounts/99/token", "").status() == 404
   })
+}
+
+// ## Vessels
+
+test "only an owner registers a vessel, and only its parties see it" {
+  with_server(() => {
+    (ship, stranger) = (add_ship("Tui"), add_person("kim", each("owner", "surveyor", "admin")))
+    expect ship.surveyor.client.post("/vessels", `{"name":"Mine"}`).status() == 403
+    expect ship.yard.client.get("/vessels").text_at("items.0.name") == "Tui"
+    expect ship.yard.client.get("{ship.url}/parties").int_at("items.size") == 3
+    expect stranger.client.get("/vessels").int_at("items.size") == 0
+    expect stranger.client.get("{ship.url}/parties").status() == 404
+    expect stranger.client.put("{ship.url}/parties/{stranger.id}", "").status() == 404
+  })
+}
+
+test "the owner engages and dismisses surveyors and boatyards, and nobody else" {
+  with_server(() => {
+    (ship, other_owner) = (add_ship("Tui"), add_person("kim", "owner"))
+    (owner, parties) = (ship.owner.client, "{ship.url}/parties")
+    expect owner.get("/directory").int_at("items.size") == 2
+    expect owner.put("{parties}/{other_owner.id}", "").status() == 404
+    expect owner.delete("{parties}/{ship.owner.id}").status() == 404
+    expect ship.yard.client.delete("{parties}/{ship.surveyor.id}").status() == 403
+
+    ship.engage(ship.yard)  // A second time changes nothing.
+    expect owner.delete("{parties}/{ship.yard.id}").status() == 204
+    expect ship.yard.client.get(parties).status() == 404
+  })
+}
+
+const owner_with_999_vessels: Sql = """
+  insert into account (name, role) values ('fleet', 'owner');
+  insert into vessel (name) select 'Barge' from generate_series(1, 999);
+  insert into party select id, 2 from vessel
+  """
+
+test "of two requests for an owner's last vessel, one is refused" {
+  test_db.run(main, database.Migrations.steps, inserts: [owner_with_999_vessels], () => {
+    owner = scenes.sign_in("fleet", 2).client
+    statuses = tasks.map_index(2, _ => owner.post("/vessels", `{"name":"Last"}`).status())
+    expect statuses.sorted() == [201, 409]
+  })
+}
+
+// ## Who may do what
+
+fn set_up_customer(name: Str) -> Customer {
+  ship = add_ship(name)
+  spare = add_person("{name} spare", "surveyor")
+  ship.engage(spare)
+  (owner, surveyor, yard) = (ship.owner.client, ship.surveyor.client, ship.yard.client)
+  Customer {
+    people: [owner, surveyor, yard],
+    never_changes: [([surveyor, yard], "select * from party")],
+    leavers: [(spare.client, owner.new_request("DELETE", "{ship.url}/parties/{spare.id}", ""))],
+  }
+}
+
+// This finds each route by itself, and fails if it lets one vessel's people see or change another's
+// data, or lets a role change what it mustn't.
+test "each route keeps vessels apart, and each role to its job" {
+  set_time_limit(10m)
+  access_test.run(with_server, set_up_customer, read_rows: test_db.rows, [
+    // Any owner may look up and engage any surveyor or boatyard.
+    :shared("/directory"),
+    :shared_input("PUT /vessels/:vessel/parties/:account", "account"),
+    :untested("/accounts/*"),  // Only an admin can call these.
+  ])
 }

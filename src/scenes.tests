@@ -21,7 +21,32 @@ pub data Person { id: Int, client: TestClient }
 
 pub fn add_person(name: Str, role: Str) -> Person {
   body = json.object().put("name", name).put("role", role).finish()
-  id = admin().post("/accounts", body).int_at("id")
+  sign_in(name, admin().post("/accounts", body).int_at("id"))
+}
+
+pub fn sign_in(name: Str, id: Int) -> Person {
   token = admin().post("/accounts/{id}/token", "").text_at("token")
   Person { id, client: with_token(name, token) }
+}
+
+// A vessel, with one party in each role. `url` is the start of its routes' paths.
+pub data Ship { url: Text, owner: Person, surveyor: Person, yard: Person }
+
+pub fn add_ship(name: Str) -> Ship {
+  owner = add_person("{name} owner", "owner")
+  id = owner.client.post("/vessels", json.object().put("name", name).finish()).int_at("id")
+  ship = Ship {
+    url: "/vessels/{id}",
+    owner,
+    surveyor: add_person("{name} surveyor", "surveyor"),
+    yard: add_person("{name} yard", "boatyard"),
+  }
+
+  ship.engage(ship.surveyor)
+  ship.engage(ship.yard)
+  ship
+}
+
+pub fn Ship.engage(self, person: Person) {
+  expect @owner.client.put("{@url}/parties/{person.id}", "").status() == 204
 }

@@ -1,0 +1,57 @@
+// An owner registers a vessel, and chooses which surveyors and boatyards work on it.
+import error
+import json { Json }
+import sql { Row }
+import server/db { Page, Tx }
+import server/http { Created, SignedIn }
+import server/row
+import server/row_ids { Id }
+import server/verbs { Verbs }
+import ./access { Owner, Party, Profile, Vessels }
+import ./limits { Name, Paging }
+
+pub fn add_routes(edit router: http.Router<Text>) {
+  router.read("GET /vessels", list_vessels)
+  router.change("POST /vessels", add_vessel)
+  router.read("GET /directory", list_directory)
+  router.query("GET /vessels/:vessel/parties", list_parties)
+  router.change("PUT /vessels/:vessel/parties/:account", engage)
+  router.change("DELETE /vessels/:vessel/parties/:account", dismiss)
+}
+
+data Vessel is Json, Row { id: Id<Vessels>, name: Text }
+data NewVessel is Json { name: Name }
+
+fn list_vessels(caller: SignedIn<Text>, paging: Paging) -> Page<Vessel> {
+  db.page<Vessel>(access.vessels_of(caller), "id", paging.page())
+}
+
+fn add_vessel(caller: SignedIn<Text>, edit tx: Tx, new: NewVessel) -> Created<Vessel> {
+  tx.lock(caller.owner())  // so that two requests can't both take the last place
+  owner = access.add_vessel(edit tx, caller, new.name)
+  count = row.required(tx.one<Int>("select count(*) from {access.vessels_of(caller)}"))
+  limits.check_quota(count, limits.max_vessels)
+  Created(row.required(tx.one<Vessel>("select * from {owner.party.own_vessel()}")))
+}
+
+fn list_directory(_: SignedIn<Text>, paging: Paging) -> Page<Profile> {
+  db.page<Profile>(access.directory(), "id", paging.page())
+}
+
+fn list_parties(party: Party, edit tx: Tx, paging: Paging) -> Page<Profile> {
+  tx.page<Profile>(party.profiles(), "id", paging.page())
+}
+
+fn engage(owner: Owner, edit tx: Tx, account: Int) {
+  _ = error.found(tx.find<Profile>(access.directory(), account))
+  tx.execute("""
+    insert into {owner.parties()} (account_id) values ({account})
+    on conflict (vessel_id, account_id) do nothing
+    """)
+}
+
+// What they've recorded or reported stays. The owner isn't in the directory, and so can't leave.
+fn dismiss(owner: Owner, edit tx: Tx, account: Int) {
+  _ = error.found(tx.find<Profile>(access.directory(), account))
+  tx.must_change("delete from {owner.parties()} where account_id = {account}")
+}
