@@ -102,6 +102,17 @@ pub Owner is verbs.Caller<Text> {
   }
 }
 
+pub check Surveyor { pub readonly party: Party }
+
+pub Surveyor is verbs.Caller<Text> {
+  checks = ["party", "surveyor"]
+  fn admit(take by: SignedIn<Text>, given: InVessel, edit tx: Tx) -> Surveyor {
+    party = admit_party(edit tx, by, given)
+    check_role(by, :surveyor)
+    Surveyor { party }
+  }
+}
+
 // ## Vessels and their parties
 
 pub type Vessels {}
@@ -147,3 +158,25 @@ pub fn Party.profiles(self) -> sql.Rows<Profile> {
 }
 
 pub fn Owner.parties(self) -> sql.Writable<Parties> { Parties.writable(@party.vessel) }
+
+// ## The survey
+// Every party reads it, and only a surveyor writes it.
+
+pub type Compartments {}
+
+Compartments is tables.OfTenant {
+  Tenant = Aboard
+  name = "compartment"
+  tenant_column = "vessel_id"
+}
+
+pub Compartments is row_ids.Table {
+  Key = Int
+  fn column() -> row_ids.Column { Compartments.whole().ids_in("id") }
+}
+
+pub fn Party.compartments(self) -> sql.Rows<Compartments> { Compartments.readable(@vessel) }
+
+pub fn Surveyor.compartments(self) -> sql.Writable<Compartments> {
+  Compartments.writable(@party.vessel)
+}

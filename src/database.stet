@@ -34,5 +34,17 @@ pub Migrations is db.Schema {
         create index party_by_account on party (account_id, vessel_id)
         """,
     ),
+    db.step(
+      "create_compartment",
+      """
+        create table compartment (
+          id bigserial primary key,
+          vessel_id bigint not null references vessel,
+          name text not null,
+          essential_machinery text,
+          unique (vessel_id, id),
+          unique (vessel_id, name))
+        """,
+    ),
   ]
 }

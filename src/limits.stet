@@ -9,7 +9,8 @@ pub type Name = Text
 // Reads a list's `after` and `limit` from the query string.
 pub type Paging = owned.Wanted<500>
 
-pub const max_vessels = 1_000  // for each owner
+pub const max_vessels = 1_000       // for each owner
+pub const max_compartments = 1_000  // in each vessel
 
 // `count` includes the row that's being added.
 pub fn check_quota(count: Int, quota: Int) {

@@ -77,16 +77,41 @@ test "of two requests for an owner's last vessel, one is refused" {
   })
 }
 
+// ## Compartments
+
+test "a surveyor records, corrects and removes compartments" {
+  with_server(() => {
+    ship = add_ship("Tui")
+    (surveyor, list) = (ship.surveyor.client, "{ship.url}/compartments")
+    id = ship.add_compartment("Engine room", "Main engine")
+    expect surveyor.post(list, `{"name":"Engine room"}`).status() == 409
+    expect ship.owner.client.post(list, `{"name":"Hold"}`).status() == 403
+
+    renamed = surveyor.patch("{list}/{id}", `{"name":"Aft hold"}`)
+    expect renamed.text_at("essential_machinery") == "Main engine"
+    expect surveyor.patch("{list}/{id}", `{"essential_machinery":null}`).status() == 200
+    expect ship.owner.client.get(list).json_at("items.0")
+      == `{"id":1,"name":"Aft hold","essential_machinery":null}`
+
+    expect surveyor.delete("{list}/{id}").status() == 204
+    expect surveyor.delete("{list}/{id}").status() == 404
+  })
+}
+
 // ## Who may do what
 
 fn set_up_customer(name: Str) -> Customer {
   ship = add_ship(name)
   spare = add_person("{name} spare", "surveyor")
   ship.engage(spare)
+  _ = ship.add_compartment("{name} engine room", "{name} engine")
   (owner, surveyor, yard) = (ship.owner.client, ship.surveyor.client, ship.yard.client)
   Customer {
     people: [owner, surveyor, yard],
-    never_changes: [([surveyor, yard], "select * from party")],
+    never_changes: [
+      ([surveyor, yard], "select * from party"),
+      ([owner, yard], "select * from compartment"),
+    ],
     leavers: [(spare.client, owner.new_request("DELETE", "{ship.url}/parties/{spare.id}", ""))],
   }
 }

@@ -50,3 +50,8 @@ pub fn add_ship(name: Str) -> Ship {
 pub fn Ship.engage(self, person: Person) {
   expect @owner.client.put("{@url}/parties/{person.id}", "").status() == 204
 }
+
+pub fn Ship.add_compartment(self, name: Str, machinery: Str? = none) -> Int {
+  body = json.object().put("name", name).put("essential_machinery", machinery).finish()
+  @surveyor.client.post("{@url}/compartments", body).int_at("id")
+}
