@@ -180,3 +180,21 @@ pub fn Party.compartments(self) -> sql.Rows<Compartments> { Compartments.readabl
 pub fn Surveyor.compartments(self) -> sql.Writable<Compartments> {
   Compartments.writable(@party.vessel)
 }
+
+pub type Openings {}
+
+Openings is tables.OfTenant {
+  Tenant = Aboard
+  name = "opening"
+  tenant_column = "vessel_id"
+  fixed = ["kind", "compartment_a", "compartment_b"]
+}
+
+pub Openings is row_ids.Table {
+  Key = Int
+  fn column() -> row_ids.Column { Openings.whole().ids_in("id") }
+}
+
+pub fn Party.openings(self) -> sql.Rows<Openings> { Openings.readable(@vessel) }
+
+pub fn Surveyor.openings(self) -> sql.Writable<Openings> { Openings.writable(@party.vessel) }

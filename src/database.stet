@@ -46,5 +46,29 @@ pub Migrations is db.Schema {
           unique (vessel_id, name))
         """,
     ),
+    // The keys keep both of an opening's compartments in its own vessel.
+    db.step(
+      "create_opening",
+      """
+        create table opening (
+          id bigserial primary key,
+          vessel_id bigint not null references vessel,
+          name text not null,
+          kind text not null check (kind in ('hole', 'door')),
+          compartment_a bigint not null,
+          compartment_b bigint not null,
+          height_mm integer not null check (height_mm between -1000000 and 1000000),
+          condition text not null check (condition in ('uninspected', 'open', 'watertight')),
+          inspected_by bigint,
+          inspected_at timestamptz,
+          unique (vessel_id, id),
+          foreign key (vessel_id, compartment_a) references compartment (vessel_id, id),
+          foreign key (vessel_id, compartment_b) references compartment (vessel_id, id),
+          constraint joins_two check (compartment_a <> compartment_b),
+          constraint watertight_is_inspected check (condition <> 'watertight' or inspected_by is not null));
+        create index opening_by_a on opening (vessel_id, compartment_a);
+        create index opening_by_b on opening (vessel_id, compartment_b)
+        """,
+    ),
   ]
 }

@@ -11,6 +11,7 @@ pub type Paging = owned.Wanted<500>
 
 pub const max_vessels = 1_000       // for each owner
 pub const max_compartments = 1_000  // in each vessel
+pub const max_openings = 10_000     // in each vessel
 
 // `count` includes the row that's being added.
 pub fn check_quota(count: Int, quota: Int) {

@@ -13,12 +13,14 @@ import ./access { Role }
 import ./accounts
 import ./database
 import ./compartments
+import ./openings
 import ./vessels
 
 fn add_routes(edit router: http.Router<Text>) {
   accounts.add_routes(edit router)
   vessels.add_routes(edit router)
   compartments.add_routes(edit router)
+  openings.add_routes(edit router)
   router.health("/healthz", () => true)
 }
 

@@ -98,19 +98,88 @@ test "a surveyor records, corrects and removes compartments" {
   })
 }
 
+// ## Openings
+
+test "an opening joins two of its vessel's compartments, at a whole number of millimeters" {
+  with_server(() => {
+    (ship, other) = (add_ship("Tui"), add_ship("Kea"))
+    (hold, engine) = (ship.add_compartment("Hold"), ship.add_compartment("Engine room"))
+    expect ship.record_opening("hole", hold, hold, 100).status() == 400
+    expect ship.record_opening("hole", hold, other.add_compartment("Hold"), 100).status() == 400
+    expect ship.record_opening("hole", hold, engine, 1_000_001).status() == 400
+
+    id = ship.add_opening("hole", hold, engine, -40)
+    (surveyor, url) = (ship.surveyor.client, "{ship.url}/openings/{id}")
+    expect surveyor.patch(url, `{"height_mm":12.5}`).status() == 400
+    expect surveyor.patch(url, `{"condition":"watertight"}`).status() == 400
+    expect surveyor.patch(url, `{"height_mm":125}`).status() == 200
+    expect ship.yard.client.get("{ship.url}/openings").int_at("items.0.height_mm") == 125
+
+    expect surveyor.delete("{ship.url}/compartments/{engine}").status() == 409
+    expect surveyor.delete(url).status() == 204
+    expect surveyor.delete("{ship.url}/compartments/{engine}").status() == 204
+  })
+}
+
+test "an inspection decides a door's condition, and can't close a hole" {
+  with_server(() => {
+    ship = add_ship("Tui")
+    (hold, engine) = (ship.add_compartment("Hold"), ship.add_compartment("Engine room"))
+    door = ship.record_opening("door", hold, engine, 300)
+    expect door.text_at("condition") == "uninspected"
+
+    passed = ship.inspect(door.int_at("id"), "watertight")
+    expect passed.text_at("condition") == "watertight"
+    expect passed.int_at("inspected_by") == ship.surveyor.id
+    expect ship.inspect(door.int_at("id"), "open").text_at("condition") == "open"
+    expect ship.inspect(ship.add_opening("hole", hold, engine, 90), "watertight").status() == 409
+  })
+}
+
+test "an opening and the removal of its compartment can't both succeed" {
+  with_server(() => {
+    ship = add_ship("Tui")
+    (hold, engine) = (ship.add_compartment("Hold"), ship.add_compartment("Engine room"))
+    statuses = tasks.map_index(2, i => {
+      if i == 0 {
+        return ship.record_opening("hole", hold, engine, 90).status()
+      }
+
+      ship.surveyor.client.delete("{ship.url}/compartments/{hold}").status()
+    })
+
+    expect statuses == [201, 409] or statuses == [400, 204]
+  })
+}
+
+test "a retry doesn't record an opening twice, even if a reply is lost" {
+  with_server(() => {
+    var ship = add_ship("Tui")
+    (hold, engine) = (ship.add_compartment("Hold"), ship.add_compartment("Engine room"))
+    ship.surveyor.client = ship.surveyor.client.with_header("idempotency-key", "k")
+    _ = simulate(only: [:lost_reply], () => ship.record_opening("hole", hold, engine, 90))
+    expect ship.record_opening("hole", hold, engine, 90).status() == 201
+    expect ship.owner.client.get("{ship.url}/openings").int_at("items.size") == 1
+  })
+}
+
 // ## Who may do what
 
 fn set_up_customer(name: Str) -> Customer {
   ship = add_ship(name)
   spare = add_person("{name} spare", "surveyor")
   ship.engage(spare)
-  _ = ship.add_compartment("{name} engine room", "{name} engine")
+  engine = ship.add_compartment("{name} engine room", "{name} engine")
+  hold = ship.add_compartment("{name} hold")
+  _ = ship.add_compartment("{name} void")
+  _ = ship.inspect(ship.add_opening("door", hold, engine, 300), "open")
   (owner, surveyor, yard) = (ship.owner.client, ship.surveyor.client, ship.yard.client)
   Customer {
     people: [owner, surveyor, yard],
     never_changes: [
       ([surveyor, yard], "select * from party"),
       ([owner, yard], "select * from compartment"),
+      ([owner, yard], "select * from opening"),
     ],
     leavers: [(spare.client, owner.new_request("DELETE", "{ship.url}/parties/{spare.id}", ""))],
   }

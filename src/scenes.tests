@@ -2,7 +2,7 @@
 // network and clock.
 import json
 import keys { FakeKeys }
-import server/scenarios { TestClient, as_user }
+import server/scenarios { Reply, TestClient, as_user }
 
 const admin_token: Str = "the admin's token for tests"
 
@@ -54,4 +54,24 @@ pub fn Ship.engage(self, person: Person) {
 pub fn Ship.add_compartment(self, name: Str, machinery: Str? = none) -> Int {
   body = json.object().put("name", name).put("essential_machinery", machinery).finish()
   @surveyor.client.post("{@url}/compartments", body).int_at("id")
+}
+
+pub fn Ship.record_opening(self, kind: Str, a: Int, b: Int, height_mm: Int) -> Reply {
+  body = json.object()
+    .put("name", "{kind} at {height_mm}")
+    .put("kind", kind)
+    .put("compartment_a", a)
+    .put("compartment_b", b)
+    .put("height_mm", height_mm)
+    .finish()
+  @surveyor.client.post("{@url}/openings", body)
+}
+
+pub fn Ship.add_opening(self, kind: Str, a: Int, b: Int, height_mm: Int) -> Int {
+  @record_opening(kind, a, b, height_mm).int_at("id")
+}
+
+pub fn Ship.inspect(self, opening: Int, found: Str) -> Reply {
+  body = json.object().put("found", found).finish()
+  @surveyor.client.post("{@url}/openings/{opening}/inspection", body)
 }

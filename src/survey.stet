@@ -12,6 +12,42 @@ pub type Condition = uninspected | open | watertight
 pub Condition is Json
 pub Condition is Row
 
+// A door is anything that's made to be shut, such as a hatch or a valve. A hole is anything else.
+pub type Kind = hole | door
+pub Kind is Json
+pub Kind is Row
+
+pub fn Kind.first_condition(self) -> Condition {
+  // Recording an opening never makes a vessel look safer.
+  claim result is not :watertight
+
+  match self {
+    :hole => :open
+    :door => :uninspected
+  }
+}
+
+// What a surveyor finds at an inspection.
+pub type Verdict = open | watertight
+pub Verdict is Json
+
+// Returns none if the inspection has to be refused.
+pub fn after_inspection(kind: Kind, before: Condition, found: Verdict) -> Condition? {
+  // A surveyor who finds a leak is always believed, even after a repair.
+  claim if found is :open { result == :open }
+
+  // An inspection can't stand in for a hole's repair.
+  claim if found is :watertight {
+    if kind is :hole and before is not :watertight { result is none } else { result == :watertight }
+  }
+
+  match found {
+    :open => :open
+    :watertight if kind is :door or before is :watertight => :watertight
+    :watertight => none
+  }
+}
+
 // Water passes either way between its two compartments, once it's as high as the lowest edge.
 pub data Opening is Row {
   id: Int,

@@ -1,0 +1,100 @@
+// A surveyor records the openings between compartments, and inspects them.
+import error
+import json { Json }
+import sql { Row }
+import server/db { Page, Tx }
+import server/http { Created }
+import server/row
+import server/row_ids { Id }
+import server/verbs { Verbs }
+import ./access { Openings, Party, Surveyor }
+import ./limits { Name, Paging }
+import ./survey { Condition, Height, Kind, Verdict }
+
+pub fn add_routes(edit router: http.Router<Text>) {
+  router.query("GET /vessels/:vessel/openings", list)
+  router.change("POST /vessels/:vessel/openings", add)
+  router.change("PATCH /vessels/:vessel/openings/:id", correct)
+  router.change("DELETE /vessels/:vessel/openings/:id", remove)
+  router.change("POST /vessels/:vessel/openings/:id/inspection", inspect)
+}
+
+data Recorded is Row {
+  id: Id<Openings>,
+  name: Name,
+  kind: Kind,
+  compartment_a: Int,
+  compartment_b: Int,
+  height_mm: Height,
+  condition: Condition,
+  inspected_by: Int?,
+  inspected_at: Moment?,
+}
+
+Recorded is Json { writes_null = true }
+
+fn list(party: Party, edit tx: Tx, paging: Paging) -> Page<Recorded> {
+  tx.page<Recorded>(party.openings(), "id", paging.page())
+}
+
+data NewOpening is Json {
+  name: Name,
+  kind: Kind,
+  compartment_a: Int,
+  compartment_b: Int,
+  height_mm: Height,
+}
+
+fn add(surveyor: Surveyor, edit tx: Tx, new: NewOpening) -> Created<Recorded> {
+  ends = tx.all<Int>("""
+    select id from {surveyor.compartments()} where id in ({new.compartment_a}, {new.compartment_b})
+    """)
+  if ends.size != 2 {
+    fail error.bad_request(
+      "an opening joins two different compartments of this vessel",
+      code: "bad_compartments",
+    )
+  }
+
+  count = row.required(tx.one<Int>("select count(*) from {surveyor.openings()}"))
+  limits.check_quota(count + 1, limits.max_openings)
+  Created(row.required(tx.execute_one<Recorded>("""
+    insert into {surveyor.openings()} (name, kind, compartment_a, compartment_b, height_mm, condition)
+    values ({new.name}, {new.kind}, {new.compartment_a}, {new.compartment_b}, {new.height_mm},
+      {new.kind.first_condition()})
+    returning *
+    """)))
+}
+
+data Correction is Json { name: Name, height_mm: Height }
+
+fn correct(surveyor: Surveyor, edit tx: Tx, id: Int, patch: http.Patch<Correction>) -> Recorded {
+  before = error.found(tx.find<Recorded>(surveyor.openings(), id))
+  correction = patch.applied_to(Correction { name: before.name, height_mm: before.height_mm })
+  after = Recorded { ..copy before, name: correction.name, height_mm: correction.height_mm }
+  tx.save(surveyor.openings(), before, after)
+  after
+}
+
+// This is for an opening that was recorded by mistake.
+fn remove(surveyor: Surveyor, edit tx: Tx, id: Int) {
+  tx.must_change("delete from {surveyor.openings()} where id = {id}")
+}
+
+data Inspection is Json { found: Verdict }
+
+fn inspect(surveyor: Surveyor, edit tx: Tx, id: Int, inspection: Inspection) -> Recorded {
+  opening = error.found(tx.find<Recorded>(surveyor.openings(), id))
+  condition = survey.after_inspection(opening.kind, opening.condition, inspection.found)
+    else fail error.conflict("a hole is only closed by a verified repair", code: "needs_repair")
+  set_condition(edit tx, surveyor, id, condition)
+  row.required(tx.find<Recorded>(surveyor.openings(), id))
+}
+
+fn set_condition(edit tx: Tx, surveyor: Surveyor, id: Int, condition: Condition) {
+  tx.must_change("""
+    update {surveyor.openings()}
+    set condition = {condition}, inspected_by = {surveyor.party.account.id}::bigint, inspected_at = now()
+    where id = {id}
+    """)
+}
