@@ -14,6 +14,7 @@ import ./accounts
 import ./database
 import ./compartments
 import ./openings
+import ./reports
 import ./vessels
 
 fn add_routes(edit router: http.Router<Text>) {
@@ -21,6 +22,7 @@ fn add_routes(edit router: http.Router<Text>) {
   vessels.add_routes(edit router)
   compartments.add_routes(edit router)
   openings.add_routes(edit router)
+  reports.add_routes(edit router)
   router.health("/healthz", () => true)
 }
 

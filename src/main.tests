@@ -163,6 +163,45 @@ test "a retry doesn't record an opening twice, even if a reply is lost" {
   })
 }
 
+// ## Findings
+
+test "an owner gets each compartment's flood height, and the path to essential machinery" {
+  with_server(() => {
+    ship = add_ship("Tui")
+    (peak, store) = (ship.add_compartment("Forepeak"), ship.add_compartment("Store", "Radio"))
+    (engine, hold) = (ship.add_compartment("Engine room", "Engine"), ship.add_compartment("Hold"))
+    _ = ship.add_opening("hole", peak, engine, 1_400)
+    _ = ship.add_opening("hole", hold, peak, 650)
+    _ = ship.add_opening("hole", hold, engine, 200)
+    expect ship.findings(peak).json_at("compartments")
+      == [
+        `[{"compartment_id":3,"name":"Engine room","essential_machinery":"Engine",`,
+        `"flood_height_mm":650,"path":[{"opening_id":2,"height_mm":650,"into_compartment_id":4},`,
+        `{"opening_id":3,"height_mm":200,"into_compartment_id":3}]},`,
+        `{"compartment_id":4,"name":"Hold","essential_machinery":null,`,
+        `"flood_height_mm":650,"path":null},`,
+        `{"compartment_id":2,"name":"Store","essential_machinery":"Radio",`,
+        `"flood_height_mm":null,"path":null}]`,
+      ].join("")
+    expect ship.findings(hold).int_at("compartments.0.flood_height_mm") == 200
+    expect ship.findings(store).json_at("compartments.0.flood_height_mm") == "null"
+    expect ship.findings(add_ship("Kea").add_compartment("Hold")).status() == 404
+  })
+}
+
+test "a door counts as open until a surveyor finds it watertight" {
+  with_server(() => {
+    ship = add_ship("Tui")
+    (hold, engine) = (ship.add_compartment("Hold"), ship.add_compartment("Engine room", "Engine"))
+    door = ship.add_opening("door", hold, engine, 300)
+    expect ship.findings(hold).int_at("compartments.0.flood_height_mm") == 300
+    _ = ship.inspect(door, "watertight")
+    expect ship.findings(hold).json_at("compartments.0.flood_height_mm") == "null"
+    _ = ship.inspect(door, "open")
+    expect ship.findings(hold).int_at("compartments.0.flood_height_mm") == 300
+  })
+}
+
 // ## Who may do what
 
 fn set_up_customer(name: Str) -> Customer {
@@ -173,6 +212,7 @@ fn set_up_customer(name: Str) -> Customer {
   hold = ship.add_compartment("{name} hold")
   _ = ship.add_compartment("{name} void")
   _ = ship.inspect(ship.add_opening("door", hold, engine, 300), "open")
+  _ = ship.findings(hold)
   (owner, surveyor, yard) = (ship.owner.client, ship.surveyor.client, ship.yard.client)
   Customer {
     people: [owner, surveyor, yard],

@@ -75,3 +75,5 @@ pub fn Ship.inspect(self, opening: Int, found: Str) -> Reply {
   body = json.object().put("found", found).finish()
   @surveyor.client.post("{@url}/openings/{opening}/inspection", body)
 }
+
+pub fn Ship.findings(self, leak: Int) -> Reply { @owner.client.get("{@url}/findings?leak={leak}") }

@@ -1,0 +1,47 @@
+// The official findings. They're worked out from one snapshot of the survey on each request, so
+// they're never stale.
+import error
+import json { Json }
+import server/db { Tx }
+import server/http
+import server/verbs { Verbs }
+import ./access { Party }
+import ./findings { Finding }
+import ./survey { Compartment, Opening }
+
+pub fn add_routes(edit router: http.Router<Text>) {
+  router.query("GET /vessels/:vessel/findings", show_findings)
+}
+
+data Survey { compartments: List<Compartment>, openings: List<Opening> }
+
+// The order settles ties between paths, so the same survey always gets the same answer.
+fn load_survey(edit tx: Tx, party: Party) -> Survey {
+  Survey {
+    compartments: tx.all<Compartment>(
+      "select id, name, essential_machinery from {party.compartments()} order by id"
+    ),
+    openings: tx.all<Opening>("""
+      select id, name, compartment_a, compartment_b, height_mm, condition
+      from {party.openings()} order by id
+      """),
+  }
+}
+
+fn Survey.check_leak(self, leak: Int) {
+  if not @compartments.any(compartment => compartment.id == leak) {
+    fail error.not_found("the leak isn't in a compartment of this vessel")
+  }
+}
+
+data FindingsQuery is http.Query { leak: Int }
+data Findings is Json { leak: Int, compartments: List<Finding> }
+
+fn show_findings(party: Party, edit tx: Tx, query: FindingsQuery) -> Findings {
+  vessel = load_survey(edit tx, party)
+  vessel.check_leak(query.leak)
+  Findings {
+    leak: query.leak,
+    compartments: findings.for_leak(vessel.compartments, vessel.openings, query.leak),
+  }
+}
