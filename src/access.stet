@@ -9,6 +9,7 @@ import server/auth
 import server/db { Tx }
 import server/http { SignedIn, Staff }
 import server/owned
+import server/row
 import server/row_ids
 import server/tables
 import server/verbs
@@ -113,6 +114,17 @@ pub Surveyor is verbs.Caller<Text> {
   }
 }
 
+pub check Boatyard { pub readonly party: Party }
+
+pub Boatyard is verbs.Caller<Text> {
+  checks = ["party", "boatyard"]
+  fn admit(take by: SignedIn<Text>, given: InVessel, edit tx: Tx) -> Boatyard {
+    party = admit_party(edit tx, by, given)
+    check_role(by, :boatyard)
+    Boatyard { party }
+  }
+}
+
 // ## Vessels and their parties
 
 pub type Vessels {}
@@ -198,3 +210,31 @@ pub Openings is row_ids.Table {
 pub fn Party.openings(self) -> sql.Rows<Openings> { Openings.readable(@vessel) }
 
 pub fn Surveyor.openings(self) -> sql.Writable<Openings> { Openings.writable(@party.vessel) }
+
+// ## Repairs
+
+pub type Repairs {}
+
+Repairs is tables.OfTenant {
+  Tenant = Aboard
+  name = "repair"
+  tenant_column = "vessel_id"
+  fixed = ["opening_id", "description", "reported_by"]
+}
+
+pub Repairs is row_ids.Table {
+  Key = Int
+  fn column() -> row_ids.Column { Repairs.whole().ids_in("id") }
+}
+
+pub fn Party.repairs(self) -> sql.Rows<Repairs> { Repairs.readable(@vessel) }
+
+pub fn Surveyor.repairs(self) -> sql.Writable<Repairs> { Repairs.writable(@party.vessel) }
+
+// This is the only write that a boatyard can make. It returns the repair's id.
+pub fn Boatyard.add_repair(self, edit tx: Tx, opening_id: Int, description: Str) -> Int {
+  row.required(tx.execute_one<Int>("""
+    insert into {Repairs.writable(@party.vessel)} (opening_id, description, reported_by)
+    values ({opening_id}, {description}, {@party.account.id}::bigint) returning id
+    """))
+}

@@ -1,5 +1,6 @@
 // The tables, and the rules that the database keeps whichever route writes to them.
 import server/db
+import server/db_rules
 import server/idempotency_sql
 
 pub type Migrations {}
@@ -69,6 +70,52 @@ pub Migrations is db.Schema {
         create index opening_by_a on opening (vessel_id, compartment_a);
         create index opening_by_b on opening (vessel_id, compartment_b)
         """,
+    ),
+    db.step(
+      "create_repair",
+      """
+        create table repair (
+          id bigserial primary key,
+          vessel_id bigint not null references vessel,
+          opening_id bigint not null,
+          description text not null,
+          status text not null default 'reported'
+            check (status in ('reported', 'verified', 'rejected')),
+          reported_by bigint not null,
+          reported_at timestamptz not null default now(),
+          decided_by bigint,
+          decided_at timestamptz,
+          rejected_because text,
+          foreign key (vessel_id, opening_id) references opening (vessel_id, id) on delete cascade,
+          constraint decision_is_signed check ((status = 'reported') = (decided_by is null)));
+        create index repair_by_vessel on repair (vessel_id, id);
+        create index repair_by_opening on repair (opening_id);
+        create unique index one_repair_waiting on repair (vessel_id, opening_id)
+          where status = 'reported'
+        """,
+    ),
+    db_rules.always(
+      "closed_hole_has_verified_repair",
+      "opening",
+      """
+        kind = 'door' or condition = 'open'
+          or exists (select 1 from repair where opening_id = opening.id and status = 'verified')
+        """,
+    ),
+    db_rules.on_insert("repair_starts_as_reported", "repair", "new.status = 'reported'"),
+    db_rules.on_update(
+      "surveyor_decides_repair_once",
+      "repair",
+      """
+        old.status = 'reported'
+          and exists (select 1 from account where id = new.decided_by and role = 'surveyor')
+        """,
+    ),
+    db_rules.on_delete(
+      "verified_repair_is_kept",
+      "repair",
+      "old.status <> 'verified'",
+      message: "an opening with a verified repair stays on record",
     ),
   ]
 }

@@ -6,6 +6,10 @@ pub type Name = Text
   where 1 <= it.char_count() <= 200 and not it.is_blank(),
     "must be 1 to 200 characters, and not blank"
 
+pub type Remarks = Text
+  where it.char_count() <= 4_000 and not it.is_blank(),
+    "must be 1 to 4000 characters, and not blank"
+
 // Reads a list's `after` and `limit` from the query string.
 pub type Paging = owned.Wanted<500>
 

@@ -15,6 +15,7 @@ import ./database
 import ./compartments
 import ./openings
 import ./reports
+import ./repairs
 import ./vessels
 
 fn add_routes(edit router: http.Router<Text>) {
@@ -23,6 +24,7 @@ fn add_routes(edit router: http.Router<Text>) {
   compartments.add_routes(edit router)
   openings.add_routes(edit router)
   reports.add_routes(edit router)
+  repairs.add_routes(edit router)
   router.health("/healthz", () => true)
 }
 

@@ -4,7 +4,7 @@ import server/access_test { Customer }
 import server/db { Schema }
 import server/scenarios { anonymous }
 import server/test_db
-import ./scenes { add_person, add_ship, admin }
+import ./scenes { Ship, add_person, add_ship, admin }
 
 with scenarios
 with Keys, KeyChecks = scenes.server_keys()
@@ -202,6 +202,125 @@ test "a door counts as open until a surveyor finds it watertight" {
   })
 }
 
+// ## Repairs
+
+// A vessel whose hold floods its engine room through one hole, at 400 mm.
+data HoledShip { ship: Ship, hold: Int, hole: Int }
+
+fn add_holed_ship() -> HoledShip {
+  ship = add_ship("Tui")
+  (hold, engine) = (ship.add_compartment("Hold"), ship.add_compartment("Engine room", "Engine"))
+  hole = ship.add_opening("hole", hold, engine, 400)
+  HoledShip { ship, hold, hole }
+}
+
+fn engine_floods_at(ship: Ship, leak: Int) -> Text {
+  ship.findings(leak).json_at("compartments.0.flood_height_mm")
+}
+
+test "a repair changes the findings only once a surveyor verifies it" {
+  with_server(() => {
+    HoledShip { ship, hold, hole } = add_holed_ship()
+    first = ship.report_repair(hole).int_at("id")
+    expect engine_floods_at(ship, hold) == "400"
+    expect ship.report_repair(hole).status() == 409
+    expect ship.yard.client.post("{ship.url}/repairs/{first}/verify", "").status() == 403
+    expect ship.owner.client.post("{ship.url}/repairs/{first}/verify", "").status() == 403
+
+    expect ship.reject(first).text_at("rejected_because") == "It weeps"
+    expect ship.verify(first).status() == 409
+    second = ship.report_repair(hole).int_at("id")
+    waiting = ship.surveyor.client.get("{ship.url}/repairs?status=reported")
+    expect waiting.int_at("items.size") == 1 and waiting.int_at("items.0.id") == second
+    expect engine_floods_at(ship, hold) == "400"
+
+    expect ship.verify(second).int_at("decided_by") == ship.surveyor.id
+    expect engine_floods_at(ship, hold) == "null"
+    expect ship.report_repair(hole).status() == 409
+  })
+}
+
+test "a repair that fails later needs a new one" {
+  with_server(() => {
+    HoledShip { ship, hold, hole } = add_holed_ship()
+    repair = ship.report_repair(hole).int_at("id")
+    expect ship.verify(repair).status() == 200
+    expect ship.inspect(hole, "watertight").status() == 200
+    expect ship.inspect(hole, "open").status() == 200
+    expect ship.verify(repair).status() == 409 and ship.inspect(hole, "watertight").status() == 409
+    expect engine_floods_at(ship, hold) == "400"
+
+    expect ship.verify(ship.report_repair(hole).int_at("id")).status() == 200
+    expect engine_floods_at(ship, hold) == "null"
+  })
+}
+
+test "an opening can be removed with its repairs, unless one was verified" {
+  with_server(() => {
+    HoledShip { ship, hole, .. } = add_holed_ship()
+    (repair, is_verified) = (ship.report_repair(hole).int_at("id"), each(false, true))
+    if is_verified { _ = ship.verify(repair) }
+    removal = ship.surveyor.client.delete("{ship.url}/openings/{hole}")
+    expect removal.status() == if is_verified { 409 } else { 204 }
+    expect ship.owner.client.get("{ship.url}/repairs").int_at("items.size")
+      == if is_verified { 1 } else { 0 }
+  })
+}
+
+test "when a repair is verified and rejected at once, one wins and the findings follow it" {
+  with_server(() => {
+    HoledShip { ship, hold, hole } = add_holed_ship()
+    (repair, verifier) = (ship.report_repair(hole).int_at("id"), each(0, 1))
+    statuses = tasks.map_index(2, i => if i == verifier {
+      ship.verify(repair).status()
+    } else {
+      ship.reject(repair).status()
+    })
+
+    expect statuses.sorted() == [200, 409]
+    expect engine_floods_at(ship, hold) == if statuses[verifier] == 200 { "null" } else { "400" }
+  })
+}
+
+test "a crash during a verification leaves the repair and the findings in step" {
+  set_time_limit(5m)
+  with_server(() => {
+    HoledShip { ship, hold, hole } = add_holed_ship()
+    repair = ship.report_repair(hole).int_at("id")
+    reply = simulate(() => ship.verify(repair))
+    is_verified =
+      ship.owner.client.get("{ship.url}/repairs").text_at("items.0.status") == "verified"
+    expect is_verified or reply.end is not :status(200)
+    expect engine_floods_at(ship, hold) == if is_verified { "null" } else { "400" }
+  })
+}
+
+fn is_accepted(statement: sql.Statement) -> Bool {
+  with db.Pool = db.new_pool(), db.Db = test_db.of_scene() {
+    db.transaction(tx => tx.execute(statement)) catch _ { return false }
+  }
+
+  true
+}
+
+test "the database itself refuses to close a hole without a surveyor's verification" {
+  with_server(() => {
+    HoledShip { ship, hole, .. } = add_holed_ship()
+    _ = ship.report_repair(hole)
+    (yard, surveyor) = (ship.yard.id, ship.surveyor.id)
+    expect not is_accepted("update opening set condition = 'watertight', inspected_by = {surveyor}")
+    expect not is_accepted("update repair set status = 'verified', decided_by = {yard}")
+    expect not is_accepted("""
+      insert into repair (vessel_id, opening_id, description, status, reported_by, decided_by)
+      values (1, {hole}, 'Done', 'verified', {yard}, {surveyor})
+      """)
+
+    expect is_accepted("update repair set status = 'verified', decided_by = {surveyor}")
+    expect is_accepted("update opening set condition = 'watertight', inspected_by = {surveyor}")
+    expect not is_accepted("update repair set status = 'rejected'")
+  })
+}
+
 // ## Who may do what
 
 fn set_up_customer(name: Str) -> Customer {
@@ -213,6 +332,9 @@ fn set_up_customer(name: Str) -> Customer {
   _ = ship.add_compartment("{name} void")
   _ = ship.inspect(ship.add_opening("door", hold, engine, 300), "open")
   _ = ship.findings(hold)
+  hole = ship.add_opening("hole", hold, engine, 500)
+  _ = ship.reject(ship.report_repair(hole).int_at("id"))
+  _ = ship.report_repair(hole)
   (owner, surveyor, yard) = (ship.owner.client, ship.surveyor.client, ship.yard.client)
   Customer {
     people: [owner, surveyor, yard],
@@ -220,6 +342,8 @@ fn set_up_customer(name: Str) -> Customer {
       ([surveyor, yard], "select * from party"),
       ([owner, yard], "select * from compartment"),
       ([owner, yard], "select * from opening"),
+      ([owner], "select * from repair"),
+      ([yard], "select * from repair where status <> 'reported'"),
     ],
     leavers: [(spare.client, owner.new_request("DELETE", "{ship.url}/parties/{spare.id}", ""))],
   }

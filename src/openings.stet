@@ -76,7 +76,8 @@ fn correct(surveyor: Surveyor, edit tx: Tx, id: Int, patch: http.Patch<Correctio
   after
 }
 
-// This is for an opening that was recorded by mistake.
+// This is for an opening that was recorded by mistake. Its repairs go with it, and the database
+// refuses if one of them was verified.
 fn remove(surveyor: Surveyor, edit tx: Tx, id: Int) {
   tx.must_change("delete from {surveyor.openings()} where id = {id}")
 }
@@ -91,7 +92,7 @@ fn inspect(surveyor: Surveyor, edit tx: Tx, id: Int, inspection: Inspection) -> 
   row.required(tx.find<Recorded>(surveyor.openings(), id))
 }
 
-fn set_condition(edit tx: Tx, surveyor: Surveyor, id: Int, condition: Condition) {
+pub fn set_condition(edit tx: Tx, surveyor: Surveyor, id: Int, condition: Condition) {
   tx.must_change("""
     update {surveyor.openings()}
     set condition = {condition}, inspected_by = {surveyor.party.account.id}::bigint, inspected_at = now()

@@ -77,3 +77,16 @@ pub fn Ship.inspect(self, opening: Int, found: Str) -> Reply {
 }
 
 pub fn Ship.findings(self, leak: Int) -> Reply { @owner.client.get("{@url}/findings?leak={leak}") }
+
+pub fn Ship.report_repair(self, opening: Int) -> Reply {
+  body = json.object().put("opening_id", opening).put("description", "Welded a plate").finish()
+  @yard.client.post("{@url}/repairs", body)
+}
+
+pub fn Ship.verify(self, repair: Int) -> Reply {
+  @surveyor.client.post("{@url}/repairs/{repair}/verify", "")
+}
+
+pub fn Ship.reject(self, repair: Int) -> Reply {
+  @surveyor.client.post("{@url}/repairs/{repair}/reject", `{"because":"It weeps"}`)
+}

@@ -1,0 +1,97 @@
+// A boatyard reports a repair, and a surveyor verifies or rejects it. The findings never read this
+// table, so a repair only counts once `verify` has marked its opening watertight.
+import error
+import json { Json }
+import sql { Row }
+import server/db { Page, Tx }
+import server/http { Created }
+import server/row
+import server/row_ids { Id }
+import server/verbs { Verbs }
+import ./access { Boatyard, Party, Repairs, Surveyor }
+import ./limits { Paging, Remarks }
+import ./openings
+import ./survey { Opening }
+
+pub fn add_routes(edit router: http.Router<Text>) {
+  router.query("GET /vessels/:vessel/repairs", list)
+  router.change("POST /vessels/:vessel/repairs", report)
+  router.change("POST /vessels/:vessel/repairs/:id/verify", verify)
+  router.change("POST /vessels/:vessel/repairs/:id/reject", reject)
+}
+
+type Status = reported | verified | rejected
+Status is Json
+Status is Row
+
+data Repair is Row {
+  id: Id<Repairs>,
+  opening_id: Int,
+  description: Text,
+  status: Status,
+  reported_by: Int,
+  reported_at: Moment,
+  decided_by: Int?,
+  decided_at: Moment?,
+  rejected_because: Text?,
+}
+
+Repair is Json { writes_null = true }
+
+data Filter is http.Query { status: Status? = none }
+
+fn list(party: Party, edit tx: Tx, filter: Filter, paging: Paging) -> Page<Repair> {
+  var rows = party.repairs()
+  if filter.status is some(status) { rows = rows.where("status = {status}") }
+  tx.page<Repair>(rows, "id", paging.page())
+}
+
+data Report is Json { opening_id: Int, description: Remarks }
+
+fn report(yard: Boatyard, edit tx: Tx, new: Report) -> Created<Repair> {
+  opening = error.found(tx.find<Opening>(yard.party.openings(), new.opening_id))
+  if not opening.is_open() {
+    fail error.conflict("that opening is already watertight", code: "already_watertight")
+  }
+
+  waiting = tx.one<Int>(
+    "select id from {yard.party.repairs()} where opening_id = {opening.id} and status = 'reported'"
+  )
+  if waiting is not none {
+    fail error.conflict(
+      "a repair of that opening is already waiting for a surveyor",
+      code: "already_reported",
+    )
+  }
+
+  id = yard.add_repair(edit tx, opening.id, new.description)
+  Created(row.required(tx.find<Repair>(yard.party.repairs(), id)))
+}
+
+fn verify(surveyor: Surveyor, edit tx: Tx, id: Int) -> Repair {
+  repair = decide(edit tx, surveyor, id, :verified, none)
+  openings.set_condition(edit tx, surveyor, repair.opening_id, :watertight)
+  repair
+}
+
+data Rejection is Json { because: Remarks }
+
+fn reject(surveyor: Surveyor, edit tx: Tx, id: Int, rejection: Rejection) -> Repair {
+  decide(edit tx, surveyor, id, :rejected, rejection.because)
+}
+
+// A decision is final, so an old repair can't be verified again to close an opening that has
+// failed.
+fn decide(edit tx: Tx, surveyor: Surveyor, id: Int, status: Status, because: Str?) -> Repair {
+  repair = error.found(tx.find<Repair>(surveyor.repairs(), id))
+  if repair.status is not :reported {
+    fail error.conflict("that repair has already been decided", code: "already_decided")
+  }
+
+  row.required(tx.execute_one<Repair>("""
+    update {surveyor.repairs()}
+    set status = {status}, rejected_because = {because}, decided_at = now(),
+      decided_by = {surveyor.party.account.id}::bigint
+    where id = {id} returning *
+    """))
+}
