@@ -321,6 +321,34 @@ test "the database itself refuses to close a hole without a surveyor's verificat
   })
 }
 
+// ## The ranking
+
+test "the ranking's rise is what the findings show once that repair is verified" {
+  with_server(() => {
+    HoledShip { ship, hold, hole } = add_holed_ship()
+    door = ship.add_opening("door", hold, 2, 1_500)
+    (owner, url) = (ship.owner.client, "{ship.url}/ranking")
+    before = owner.get("{url}?leak={hold}").json_at("repairs")
+    expect before
+      == [
+        `[{"opening_id":1,"name":"hole at 400","height_mm":400,`,
+        `"gain":{"threats_removed":0,"rise_mm":1100}},`,
+        `{"opening_id":2,"name":"door at 1500","height_mm":1500,`,
+        `"gain":{"threats_removed":0,"rise_mm":0}}]`,
+      ].join("")
+
+    repair = ship.report_repair(hole).int_at("id")
+    expect owner.get("{url}?leak={hold}").json_at("repairs") == before
+    _ = ship.verify(repair)
+    expect engine_floods_at(ship, hold) == "1500"
+
+    after = owner.get(url)
+    expect after.int_at("repairs.size") == 1 and after.int_at("repairs.0.opening_id") == door
+    expect after.int_at("repairs.0.gain.threats_removed") == 1
+    expect owner.get("{url}?leak=99").status() == 404 and owner.get("{url}?leak=").status() == 400
+  })
+}
+
 // ## Who may do what
 
 fn set_up_customer(name: Str) -> Customer {
@@ -332,6 +360,7 @@ fn set_up_customer(name: Str) -> Customer {
   _ = ship.add_compartment("{name} void")
   _ = ship.inspect(ship.add_opening("door", hold, engine, 300), "open")
   _ = ship.findings(hold)
+  _ = ship.owner.client.get("{ship.url}/ranking?leak={hold}")
   hole = ship.add_opening("hole", hold, engine, 500)
   _ = ship.reject(ship.report_repair(hole).int_at("id"))
   _ = ship.report_repair(hole)

@@ -50,3 +50,27 @@ pub fn height_to_reach(openings: [Opening], leak: Int, target: Int) -> Int? {
 
   none
 }
+
+// Returns how many pairs of a leak and machinery are parted, and how far the rest's heights rise.
+pub fn gain_from_sealing(
+  openings: [Opening],
+  sealed: Int,
+  leaks: [Int],
+  essential: Set<Int>,
+) -> (Int, Int) {
+  repaired = openings.filter(gap => gap.id != sealed)
+  var parted = 0, rise = 0
+  for leak in leaks {
+    for target in essential {
+      if target == leak { continue }
+      before = height_to_reach(openings, leak, target) else continue
+      if height_to_reach(repaired, leak, target) is some(after) {
+        rise += after - before
+      } else {
+        parted += 1
+      }
+    }
+  }
+
+  (parted, rise)
+}

@@ -7,10 +7,12 @@ import server/http
 import server/verbs { Verbs }
 import ./access { Party }
 import ./findings { Finding }
+import ./ranking { Candidate }
 import ./survey { Compartment, Opening }
 
 pub fn add_routes(edit router: http.Router<Text>) {
   router.query("GET /vessels/:vessel/findings", show_findings)
+  router.query("GET /vessels/:vessel/ranking", show_ranking)
 }
 
 data Survey { compartments: List<Compartment>, openings: List<Opening> }
@@ -43,5 +45,21 @@ fn show_findings(party: Party, edit tx: Tx, query: FindingsQuery) -> Findings {
   Findings {
     leak: query.leak,
     compartments: findings.for_leak(vessel.compartments, vessel.openings, query.leak),
+  }
+}
+
+// An empty `leak` is refused, so that a client's slip doesn't get the whole vessel's ranking.
+data RankingQuery { leak: Int? = none }
+RankingQuery is http.Query { null_is_none = false }
+
+data Ranking { leak: Int?, repairs: List<Candidate> }
+Ranking is Json { writes_null = true }
+
+fn show_ranking(party: Party, edit tx: Tx, query: RankingQuery) -> Ranking {
+  vessel = load_survey(edit tx, party)
+  if query.leak is some(leak) { vessel.check_leak(leak) }
+  Ranking {
+    leak: query.leak,
+    repairs: ranking.rank(vessel.compartments, vessel.openings, query.leak),
   }
 }

@@ -1,0 +1,125 @@
+// Which single repair protects the essential machinery most.
+//
+// A threat is a leak in one compartment that can reach the machinery in another. Sealing an opening
+// removes some threats, or raises their flood heights.
+import graph { UnionFind }
+import json { Json }
+import ./survey { Compartment, Height, Opening }
+
+// The rise is the sum over all threats.
+pub data Gain { threats_removed: Int = 0, rise_mm: Int = 0 }
+pub Gain is Json
+
+pub data Candidate is Json { opening_id: Int, name: Text, height_mm: Height, gain: Gain }
+
+pub spec fn is_at_least(gain: Gain, other: Gain) -> Bool {
+  gain.threats_removed > other.threats_removed
+    or (gain.threats_removed == other.threats_removed and gain.rise_mm >= other.rise_mm)
+}
+
+// Returns a repair for each opening that lets water through, the best first. With no `leak`, every
+// compartment counts as a place for one. Each opening has to join two of `compartments`.
+pub fn rank(compartments: [Compartment], openings: [Opening], leak: Int?) -> List<Candidate> {
+  claim every i in 0..result.size {
+    every j in i..result.size { is_at_least(result[i].gain, result[j].gain) }
+  }
+
+  // Every open opening is listed, and no watertight one.
+  claim every opening in openings {
+    opening.condition is :watertight
+      or any candidate in result { candidate.opening_id == opening.id }
+  }
+
+  claim every candidate in result {
+    any opening in openings {
+      opening.id == candidate.opening_id and opening.condition is not :watertight
+    }
+  }
+
+  open = openings.filter(opening => opening.is_open())
+  gains = gains_by_opening(Layout.new(compartments, open, leak))
+  var candidates = open.map(opening => Candidate {
+    opening_id: opening.id,
+    name: opening.name,
+    height_mm: opening.height_mm,
+    gain: gains.get(opening.id) else Gain {},
+  })
+
+  // Of two repairs that gain the same, the lower opening is under water first.
+  candidates.sort_by(
+    it => (-it.gain.threats_removed, -it.gain.rise_mm, it.height_mm, it.opening_id)
+  )
+  candidates
+}
+
+// ## Measuring every threat at once
+// Raising the water through the openings in order of height joins compartments into pools. When an
+// opening joins two pools, its height is the flood height from each leak in one to all the
+// machinery in the other. So one pass totals every threat, without following any path.
+
+data Pool { leaks: Int, machinery: Int }
+data Link { opening_id: Int, a: Size, b: Size, height_mm: Height }
+
+// Each compartment as a pool of its own, and the links between their positions, lowest first.
+data Layout { pools: List<Pool>, links: List<Link> }
+
+fn Layout.new(compartments: [Compartment], open: [Opening], leak: Int?) -> Layout {
+  var positions = Map<Int, Size>(), pools = List<Pool>()
+  for position, compartment in compartments {
+    positions[compartment.id] = position
+    pools.push(Pool {
+      leaks: if leak is none or leak == compartment.id { 1 } else { 0 },
+      machinery: if compartment.is_essential() { 1 } else { 0 },
+    })
+  }
+
+  links = open.map(opening => Link {
+    opening_id: opening.id,
+    a: positions[opening.compartment_a],
+    b: positions[opening.compartment_b],
+    height_mm: opening.height_mm,
+  })
+
+  Layout { pools, links: links.sorted_by(link => link.height_mm) }
+}
+
+// `joined_by` has the ids of the openings that joined two pools.
+data Exposure { threats: Int = 0, total_height_mm: Int = 0, joined_by: List<Int> = [] }
+
+fn Layout.exposure(self, sealed: Int?) -> Exposure {
+  var sets = UnionFind.new(), pools = copy @pools, exposure = Exposure {}
+  for link in @links {
+    if sealed == link.opening_id { continue }
+    (a, b) = (sets.find(link.a), sets.find(link.b))
+    if a == b { continue }
+
+    threats = pools[a].leaks * pools[b].machinery + pools[b].leaks * pools[a].machinery
+    exposure.threats += threats
+    exposure.total_height_mm += threats * link.height_mm
+    exposure.joined_by.push(link.opening_id)
+
+    _ = sets.union(a, b)
+    pools[sets.find(a)] = Pool {
+      leaks: pools[a].leaks + pools[b].leaks,
+      machinery: pools[a].machinery + pools[b].machinery,
+    }
+  }
+
+  exposure
+}
+
+// An opening that's left out gains nothing: it joined no pools, so there's as low a way around it.
+fn gains_by_opening(layout: Layout) -> Map<Int, Gain> {
+  before = layout.exposure(none)
+  Map.of(before.joined_by, id => {
+    after = layout.exposure(id)
+
+    // If any threat is removed, there was no way around the opening. The threats that are left
+    // never went through it, so their heights are as they were.
+    if after.threats < before.threats {
+      return (id, Gain { threats_removed: before.threats - after.threats })
+    }
+
+    (id, Gain { rise_mm: after.total_height_mm - before.total_height_mm })
+  })
+}
