@@ -11,8 +11,11 @@ import ./ranking { Candidate }
 import ./survey { Compartment, Opening }
 
 pub fn add_routes(edit router: http.Router<Text>) {
-  router.query("GET /vessels/:vessel/findings", show_findings)
-  router.query("GET /vessels/:vessel/ranking", show_ranking)
+  // A vessel at its quotas takes about 80 ms, so a slow machine could pass the usual 250 ms limit.
+  router.with(http.Options { cpu: 2s }, group => {
+    group.query("GET /vessels/:vessel/findings", show_findings)
+    group.query("GET /vessels/:vessel/ranking", show_ranking)
+  })
 }
 
 data Survey { compartments: List<Compartment>, openings: List<Opening> }

@@ -1,0 +1,100 @@
+#!/usr/bin/env python3
+"""Fills one vessel to its quotas through the built server, and checks its findings and ranking.
+
+Every compartment is essential, and the lowest paths run the vessel's whole length, which makes the
+largest reply and the most repairs to weigh.
+"""
+import http.client
+import json
+import os
+import random
+import subprocess
+import time
+
+COMPARTMENTS, OPENINGS = 1_000, 10_000
+ADMIN = "the-admin-token-of-this-test"
+
+
+def call(token, method, path, body=None, status=200):
+    headers = {"authorization": f"Bearer {token}", "content-type": "application/json"}
+    connection.request(method, path, body and json.dumps(body), headers)
+    reply = connection.getresponse()
+    text = reply.read()
+    assert reply.status == status, (method, path, reply.status, text[:200])
+    return json.loads(text) if text else None
+
+
+def timed_get(token, path):
+    start = time.monotonic()
+    reply = call(token, "GET", path)
+    print(f"GET {path}: {time.monotonic() - start:.2f} s, with parsing")
+    return reply
+
+
+def connect():
+    for _ in range(600):
+        try:
+            attempt = http.client.HTTPConnection("127.0.0.1", int(os.environ["PORT"]), timeout=60)
+            attempt.connect()
+            return attempt
+        except ConnectionRefusedError:
+            time.sleep(0.1)
+    raise TimeoutError("the server didn't start")
+
+
+def add_person(role):
+    account = call(ADMIN, "POST", "/accounts", {"name": role, "role": role}, 201)["id"]
+    return account, call(ADMIN, "POST", f"/accounts/{account}/token", status=201)["token"]
+
+
+def check_largest_vessel():
+    _, owner = add_person("owner")
+    surveyor_id, surveyor = add_person("surveyor")
+    url = f"/vessels/{call(owner, 'POST', '/vessels', {'name': 'Largest'}, 201)['id']}"
+    call(owner, "PUT", f"{url}/parties/{surveyor_id}", status=204)
+
+    def add_compartment(number, status=201):
+        name = str(number).ljust(200, "⚓")
+        body = {"name": name, "essential_machinery": name}
+        return call(surveyor, "POST", f"{url}/compartments", body, status).get("id")
+
+    def add_hole(a, b, height, status=201):
+        body = {"name": "⚓" * 200, "kind": "hole", "height_mm": height,
+                "compartment_a": ids[a], "compartment_b": ids[b]}
+        return call(surveyor, "POST", f"{url}/openings", body, status).get("id")
+
+    ids = [add_compartment(number) for number in range(COMPARTMENTS)]
+    add_compartment(COMPARTMENTS, status=409)
+
+    # The bulkhead after compartment n has a hole at n mm. All the others are at 5,000 mm, and the
+    # first of them joins the vessel's two ends, so there's a way around every low hole.
+    chain = [add_hole(n, n + 1, n) for n in range(COMPARTMENTS - 1)]
+    add_hole(0, COMPARTMENTS - 1, 5_000)
+    rng = random.Random(1)
+    for _ in range(OPENINGS - COMPARTMENTS):
+        add_hole(*rng.sample(range(COMPARTMENTS), 2), 5_000)
+    add_hole(0, 1, 0, status=409)
+
+    found = timed_get(owner, f"{url}/findings?leak={ids[0]}")["compartments"]
+    assert [finding["flood_height_mm"] for finding in found] == list(range(COMPARTMENTS - 1))
+    assert [step["opening_id"] for step in found[-1]["path"]] == chain
+
+    def rises(path):
+        repairs = timed_get(owner, path)["repairs"]
+        assert len(repairs) == OPENINGS
+        return {it["opening_id"]: it["gain"]["rise_mm"] for it in repairs if it["gain"]["rise_mm"]}
+
+    # Sealing hole n lifts each compartment beyond it to 5,000 mm. Over the whole vessel, it does so
+    # for each of the n + 1 compartments before it, and in both directions.
+    beyond = [sum(5_000 - height for height in range(n, len(chain))) for n in range(len(chain))]
+    assert rises(f"{url}/ranking?leak={ids[0]}") == dict(zip(chain, beyond))
+    assert rises(f"{url}/ranking") == {hole: 2 * (n + 1) * beyond[n] for n, hole in enumerate(chain)}
+
+
+server = subprocess.Popen([os.environ["PROGRAM"]], env={**os.environ, "ADMIN_TOKEN": ADMIN})
+try:
+    connection = connect()
+    check_largest_vessel()
+finally:
+    server.terminate()
+    server.wait()
