@@ -25,6 +25,14 @@ test "only an admin adds accounts, and a new token ends the last one" {
   })
 }
 
+test "only an admin lists the accounts, and sees no token" {
+  with_server(() => {
+    kim = add_person("kim", "owner")
+    expect admin().get("/accounts").json_at("items.1") == `{"id":2,"name":"kim","role":"owner"}`
+    expect kim.client.get("/accounts").status() == 403
+  })
+}
+
 test "an account needs a name and a known role" {
   with_server(() => {
     expect admin().post("/accounts", `{"name":" ","role":"owner"}`).status() == 400
