@@ -2,6 +2,7 @@ import sql
 import tasks
 import server/access_test { Customer }
 import server/db { Schema }
+import server/request_search
 import server/scenarios { anonymous }
 import server/test_db
 import ./scenes { Ship, add_person, add_ship, admin }
@@ -396,4 +397,12 @@ test "each route keeps vessels apart, and each role to its job" {
     :shared_input("PUT /vessels/:vessel/parties/:account", "account"),
     :untested("/accounts/*"),  // Only an admin can call these.
   ])
+}
+
+test "no run of requests breaks one of the database's rules, or gets a 500" (
+  seed: request_search.Seed,
+) {
+  set_time_limit(10m)
+  admin_only: List<Str> = ["POST /accounts", "POST /accounts/:id/token"]
+  request_search.run(with_server, seed, set_up_customer, except: admin_only, requests: 400)
 }
