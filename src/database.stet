@@ -66,7 +66,8 @@ pub Migrations is db.Schema {
           foreign key (vessel_id, compartment_a) references compartment (vessel_id, id),
           foreign key (vessel_id, compartment_b) references compartment (vessel_id, id),
           constraint joins_two check (compartment_a <> compartment_b),
-          constraint watertight_is_inspected check (condition <> 'watertight' or inspected_by is not null));
+          constraint watertight_is_inspected
+            check (condition <> 'watertight' or inspected_by is not null));
         create index opening_by_a on opening (vessel_id, compartment_a);
         create index opening_by_b on opening (vessel_id, compartment_b)
         """,

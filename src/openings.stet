@@ -59,7 +59,8 @@ fn add(surveyor: Surveyor, edit tx: Tx, new: NewOpening) -> Created<Recorded> {
   count = row.required(tx.one<Int>("select count(*) from {surveyor.openings()}"))
   limits.check_quota(count + 1, limits.max_openings)
   Created(row.required(tx.execute_one<Recorded>("""
-    insert into {surveyor.openings()} (name, kind, compartment_a, compartment_b, height_mm, condition)
+    insert into {surveyor.openings()}
+      (name, kind, compartment_a, compartment_b, height_mm, condition)
     values ({new.name}, {new.kind}, {new.compartment_a}, {new.compartment_b}, {new.height_mm},
       {new.kind.first_condition()})
     returning *
@@ -95,7 +96,8 @@ fn inspect(surveyor: Surveyor, edit tx: Tx, id: Int, inspection: Inspection) -> 
 pub fn set_condition(edit tx: Tx, surveyor: Surveyor, id: Int, condition: Condition) {
   tx.must_change("""
     update {surveyor.openings()}
-    set condition = {condition}, inspected_by = {surveyor.party.account.id}::bigint, inspected_at = now()
+    set condition = {condition}, inspected_at = now(),
+      inspected_by = {surveyor.party.account.id}::bigint
     where id = {id}
     """)
 }

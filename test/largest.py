@@ -88,7 +88,8 @@ def check_largest_vessel():
     # for each of the n + 1 compartments before it, and in both directions.
     beyond = [sum(5_000 - height for height in range(n, len(chain))) for n in range(len(chain))]
     assert rises(f"{url}/ranking?leak={ids[0]}") == dict(zip(chain, beyond))
-    assert rises(f"{url}/ranking") == {hole: 2 * (n + 1) * beyond[n] for n, hole in enumerate(chain)}
+    overall = {hole: 2 * (n + 1) * beyond[n] for n, hole in enumerate(chain)}
+    assert rises(f"{url}/ranking") == overall
 
 
 server = subprocess.Popen([os.environ["PROGRAM"]], env={**os.environ, "ADMIN_TOKEN": ADMIN})
