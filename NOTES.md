@@ -16,3 +16,28 @@
 4. A repair changes my findings only after a surveyor has verified it.
 5. A repair gains what the ranking says it does, and none ranks below one that gains less.
 6. Only my vessel's owner and the people they've engaged see it, and only its surveyors change the survey.
+
+## Other rules
+- Water passes both ways through an opening, at its height exactly. The sea isn't a compartment, and
+  volumes and flow rates play no part.
+- A compartment's flood height depends only on openings, and not on how high its floor or its
+  machinery is.
+- A door is anything that's made to be shut, such as a hatch or a valve. It starts as uninspected,
+  and a surveyor's inspection alone can make it watertight. A hole starts as open, and needs a
+  verified repair.
+- A surveyor's latest word on an opening stands, whether that's an inspection or a verification.
+  Only the latest inspector and time are kept. A repaired hole that's found open needs a new repair.
+- A repair can only be reported for an opening that lets water through, and one at a time.
+- An opening's kind and compartments can't be corrected, so remove it and record it again. Its
+  repairs are removed with it, and if one was verified it can't be removed.
+- A compartment's name is unique in its vessel, and it can't be removed while it has openings.
+- If paths tie, one of them is shown, and always the same one for the same survey.
+- Repairs that gain the same rank by the lower opening, and then by the earlier record. If two ways
+  in are equally low, sealing either alone gains nothing.
+- An account has one role for good, and a vessel one owner. An admin sees no vessel, but can issue
+  any account's token.
+- Someone who isn't a party to a vessel gets 404, and a party in the wrong role gets 403. What a
+  dismissed party recorded or reported stays.
+- Heights are within 1,000,000 mm of the baseline, above or below. Names have up to 200 characters,
+  and a repair's texts up to 4,000. An owner has up to 1,000 vessels, and a vessel up to 1,000
+  compartments and 10,000 openings. One more gets 409.

@@ -2,3 +2,95 @@
 
 An HTTP service on Postgres that follows the openings between a vessel's compartments, to find how
 high water must rise to spread, and which repair helps most.
+
+Surveyors record compartments and openings, boatyards report repairs, and owners get the findings.
+Heights are whole millimeters above the baseline of a level vessel, to an opening's lowest edge.
+
+## Running it
+With Postgres 14 or later installed, `ADMIN_TOKEN=choose-a-long-secret stet run` serves it at
+127.0.0.1:8080 on a development database. `stet release` builds it into out/. That program reads
+DATABASE_URL, ADMIN_TOKEN (16 bytes or more), HOST, PORT and HOSTS (the names that it answers to),
+and creates its own tables.
+
+While it runs on a new database, this surveys a small vessel and repairs it:
+
+```sh
+api() { curl -s -X "$2" "127.0.0.1:8080$3" -H "Authorization: Bearer $1" ${4:+--json "$4"}; echo; }
+join() {
+  api choose-a-long-secret POST /accounts "{\"name\":\"$2\",\"role\":\"$3\"}" > /dev/null
+  api choose-a-long-secret POST "/accounts/$1/token" | cut -d'"' -f4
+}
+owner=$(join 2 Aroha owner); surveyor=$(join 3 Sam surveyor); yard=$(join 4 Westhaven boatyard)
+
+api $owner POST /vessels '{"name":"Tui"}'
+api $owner PUT /vessels/1/parties/3
+api $owner PUT /vessels/1/parties/4
+api $surveyor POST /vessels/1/compartments '{"name":"Hold"}'
+api $surveyor POST /vessels/1/compartments '{"name":"Engine room","essential_machinery":"Engine"}'
+api $surveyor POST /vessels/1/openings \
+  '{"name":"Cable hole","kind":"hole","compartment_a":1,"compartment_b":2,"height_mm":400}'
+api $surveyor POST /vessels/1/openings \
+  '{"name":"Aft door","kind":"door","compartment_a":1,"compartment_b":2,"height_mm":1500}'
+
+api $owner GET '/vessels/1/findings?leak=1'  # The engine room floods at 400 mm.
+api $owner GET '/vessels/1/ranking?leak=1'   # Sealing the cable hole gains 1100 mm.
+api $yard POST /vessels/1/repairs '{"opening_id":1,"description":"Fitted a gland"}'
+api $surveyor POST /vessels/1/repairs/1/verify
+api $owner GET '/vessels/1/findings?leak=1'  # Now it floods at 1500 mm, by the uninspected door.
+```
+
+## Routes
+| Route | Who | Body |
+|-|-|-|
+| `GET`, `POST /accounts` | admin | `name`, `role` (`owner`, `surveyor`, `boatyard` or `admin`) |
+| `POST /accounts/:id/token` | admin | None. The account's last token stops working |
+| `GET /directory` | any account | None. It lists the surveyors and boatyards |
+| `GET /vessels` | any account | None. It lists the caller's vessels |
+| `POST /vessels` | an owner | `name` |
+| `GET /healthz` | anyone | |
+
+The rest are under `/vessels/:vessel`. A *party* is its owner, or anyone they've engaged.
+
+| Route | Who | Body |
+|-|-|-|
+| `GET /parties`, `/compartments`, `/openings`, `/repairs?status=` | any party | |
+| `PUT`, `DELETE /parties/:account` | owner | |
+| `POST /compartments`, `PATCH`, `DELETE /compartments/:id` | surveyor | `name`, and `essential_machinery` if it holds any |
+| `POST /openings` | surveyor | `name`, `kind` (`hole` or `door`), `compartment_a`, `compartment_b`, `height_mm` |
+| `PATCH`, `DELETE /openings/:id` | surveyor | `name`, `height_mm` |
+| `POST /openings/:id/inspection` | surveyor | `found` (`open` or `watertight`) |
+| `POST /repairs` | boatyard | `opening_id`, `description` |
+| `POST /repairs/:id/verify`, `/repairs/:id/reject` | surveyor | To reject, `because` |
+| `GET /findings?leak=COMPARTMENT_ID` | any party | |
+| `GET /ranking`, `/ranking?leak=COMPARTMENT_ID` | any party | |
+
+A list has up to 500 `items`. To get the rest, pass its `next` as `?after=`. A write that's sent
+again with the same `Idempotency-Key` header is only done once, apart from replacing a token.
+
+**Findings** list every other compartment, the first to flood first. Its `flood_height_mm` is null
+if it stays dry. One that holds essential machinery also has the `path` that the water takes.
+
+**The ranking** lists each opening that lets water through, with what sealing it alone would gain.
+A *threat* is a leak in one compartment that can reach essential machinery in another. Repairs rank
+by `threats_removed`, and then by `rise_mm`, the total rise in the remaining threats' flood heights.
+Without `leak`, it counts a leak in each compartment.
+
+## What's proved, and what isn't
+**Proved,** for any compartments and openings that the calculation is given, whenever it returns:
+- Every other compartment gets a finding. No path floods it lower than that says, and no path at all
+  reaches one that's called dry.
+- Each flood height is exactly the highest opening of a real path, and for essential machinery that
+  path is the one shown.
+- A path may use any opening that isn't watertight, so an uninspected door counts as open.
+- The ranking lists every such opening and no other, in order of the gains that it states.
+
+**Checked by the database at each write:** a hole can't be watertight unless it has had a verified
+repair, only a surveyor's account can be named as deciding a repair, and that decision is final.
+
+**Only tested:**
+- The gains themselves, against a model that seals each opening and floods the vessel again.
+- Reading the survey from the database, the order of the findings, and writing the replies.
+- That a reported or rejected repair changes no finding, and that one which has failed needs a new
+  repair. Verifying is also tested with races and crashes.
+- Who may see and change what, on every route.
+- The largest vessel, whose findings and ranking each take about 0.1 s.

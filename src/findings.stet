@@ -1,6 +1,6 @@
 // What an owner is told about a leak in one compartment.
 import json { Json }
-import ./flood { Reach, Step, flood_height, is_complete, is_path }
+import ./flood { Reach, Step, flood_height, is_path }
 import ./survey { Compartment, Height, Opening }
 
 pub data Finding {
