@@ -213,13 +213,13 @@ test "a door counts as open until a surveyor finds it watertight" {
 
 // ## Repairs
 
-// A vessel whose hold floods its engine room through one hole, at 400 mm.
+// A vessel whose hold floods its engine room through one opening, at 400 mm.
 data HoledShip { ship: Ship, hold: Int, hole: Int }
 
-fn add_holed_ship() -> HoledShip {
+fn add_holed_ship(kind: Str = "hole") -> HoledShip {
   ship = add_ship("Tui")
   (hold, engine) = (ship.add_compartment("Hold"), ship.add_compartment("Engine room", "Engine"))
-  hole = ship.add_opening("hole", hold, engine, 400)
+  hole = ship.add_opening(kind, hold, engine, 400)
   HoledShip { ship, hold, hole }
 }
 
@@ -229,7 +229,7 @@ fn engine_floods_at(ship: Ship, leak: Int) -> Text {
 
 test "a repair changes the findings only once a surveyor verifies it" {
   with_server(() => {
-    HoledShip { ship, hold, hole } = add_holed_ship()
+    HoledShip { ship, hold, hole } = add_holed_ship(each("hole", "door"))
     first = ship.report_repair(hole).int_at("id")
     expect engine_floods_at(ship, hold) == "400"
     expect ship.report_repair(hole).status() == 409
@@ -260,6 +260,31 @@ test "a repair that fails later needs a new one" {
     expect engine_floods_at(ship, hold) == "400"
 
     expect ship.verify(ship.report_repair(hole).int_at("id")).status() == 200
+    expect engine_floods_at(ship, hold) == "null"
+  })
+}
+
+test "after a repair has failed, reporting and rejecting the next leaves the opening as it was" {
+  with_server(() => {
+    HoledShip { ship, hold, hole } = add_holed_ship(each("hole", "door"))
+    expect ship.verify(ship.report_repair(hole).int_at("id")).status() == 200
+    expect ship.inspect(hole, "open").status() == 200
+    failed = ship.owner.client.get("{ship.url}/openings").json_at("items")
+
+    second = ship.report_repair(hole).int_at("id")
+    expect engine_floods_at(ship, hold) == "400"
+    expect ship.reject(second).status() == 200
+    expect engine_floods_at(ship, hold) == "400"
+    expect ship.owner.client.get("{ship.url}/openings").json_at("items") == failed
+  })
+}
+
+test "rejecting a door's repair doesn't undo an inspection that found it watertight" {
+  with_server(() => {
+    HoledShip { ship, hold, hole: door } = add_holed_ship("door")
+    repair = ship.report_repair(door).int_at("id")
+    expect ship.inspect(door, "watertight").status() == 200
+    expect ship.reject(repair).status() == 200
     expect engine_floods_at(ship, hold) == "null"
   })
 }
