@@ -118,5 +118,25 @@ pub Migrations is db.Schema {
       "old.status <> 'verified'",
       message: "an opening with a verified repair stays on record",
     ),
+    // `now()` is when the transaction began. So a repair that was verified earlier, and has since
+    // failed, can't close its hole again.
+    db_rules.on_update(
+      "hole_closes_as_repair_is_verified",
+      "opening",
+      """
+        old.kind = 'door' or old.condition = 'watertight' or new.condition <> 'watertight'
+          or exists (
+            select 1 from repair
+            where opening_id = new.id and status = 'verified' and decided_at = now())
+        """,
+    ),
+    db_rules.on_update(
+      "verified_repair_seals_opening",
+      "repair",
+      """
+        new.status <> 'verified'
+          or exists (select 1 from opening where id = new.opening_id and condition = 'watertight')
+        """,
+    ),
   ]
 }

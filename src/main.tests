@@ -329,12 +329,26 @@ test "a crash during a verification leaves the repair and the findings in step" 
   })
 }
 
-fn is_accepted(statement: sql.Statement) -> Bool {
+// Sends the statements to the database in one transaction, as another program could.
+fn is_accepted(statements: [sql.Statement]) -> Bool {
   with db.Pool = db.new_pool(), db.Db = test_db.of_scene() {
-    db.transaction(tx => tx.execute(statement)) catch _ { return false }
+    db.transaction(tx => for statement in statements { tx.execute(statement) }) catch _ {
+      return false
+    }
   }
 
   true
+}
+
+fn decision(status: Str, by: Int) -> sql.Statement {
+  """
+    update repair set status = {status}, decided_by = {by}, decided_at = now()
+    where status = 'reported'
+    """
+}
+
+fn closing(by: Int) -> sql.Statement {
+  "update opening set condition = 'watertight', inspected_by = {by}, inspected_at = now()"
 }
 
 test "the database itself refuses to close a hole without a surveyor's verification" {
@@ -342,16 +356,32 @@ test "the database itself refuses to close a hole without a surveyor's verificat
     HoledShip { ship, hole, .. } = add_holed_ship()
     _ = ship.report_repair(hole)
     (yard, surveyor) = (ship.yard.id, ship.surveyor.id)
-    expect not is_accepted("update opening set condition = 'watertight', inspected_by = {surveyor}")
-    expect not is_accepted("update repair set status = 'verified', decided_by = {yard}")
-    expect not is_accepted("""
-      insert into repair (vessel_id, opening_id, description, status, reported_by, decided_by)
-      values (1, {hole}, 'Done', 'verified', {yard}, {surveyor})
-      """)
+    expect not is_accepted([closing(surveyor)])
+    expect not is_accepted([decision("verified", yard), closing(surveyor)])
+    expect not is_accepted([
+      """
+        insert into repair (vessel_id, opening_id, description, status, reported_by, decided_by)
+        values (1, {hole}, 'Done', 'verified', {yard}, {surveyor})
+        """,
+    ])
 
-    expect is_accepted("update repair set status = 'verified', decided_by = {surveyor}")
-    expect is_accepted("update opening set condition = 'watertight', inspected_by = {surveyor}")
-    expect not is_accepted("update repair set status = 'rejected'")
+    expect not is_accepted([decision("verified", surveyor)])
+    expect is_accepted([decision("verified", surveyor), closing(surveyor)])
+    expect not is_accepted(["update repair set status = 'rejected'"])
+  })
+}
+
+test "the database itself refuses to close a hole by a repair that has failed" {
+  with_server(() => {
+    HoledShip { ship, hole, .. } = add_holed_ship()
+    surveyor = ship.surveyor.id
+    expect ship.verify(ship.report_repair(hole).int_at("id")).status() == 200
+    expect ship.inspect(hole, "open").status() == 200
+    expect not is_accepted([closing(surveyor)])
+
+    expect ship.report_repair(hole).status() == 201
+    expect not is_accepted([decision("rejected", surveyor), closing(surveyor)])
+    expect is_accepted([decision("verified", surveyor), closing(surveyor)])
   })
 }
 
