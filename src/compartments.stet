@@ -51,9 +51,9 @@ fn correct(surveyor: Surveyor, edit tx: Tx, id: Int, patch: http.Patch<Details>)
 }
 
 fn remove(surveyor: Surveyor, edit tx: Tx, id: Int) {
-  opening = tx.one<Int>(
-    "select id from {surveyor.openings()} where {id} in (compartment_a, compartment_b) limit 1"
-  )
+  opening = tx.one<Int>("""
+    select id from {surveyor.party.openings()} where {id} in (compartment_a, compartment_b) limit 1
+    """)
   if opening is not none {
     fail error.conflict("that compartment still has openings", code: "has_openings")
   }

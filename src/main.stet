@@ -18,6 +18,25 @@ import ./reports
 import ./repairs
 import ./vessels
 
+// An opening's condition is only set to what an inspection of it allows, or as a repair of it is
+// verified. That holds for doors too, where the database can't tell the two apart.
+claim before openings.set_condition(_, _, id, condition) inside db.change {
+  (any openings.condition_found(_, _, inspected, _) returned found {
+    inspected == id and condition == found
+  })
+    or any repairs.decide(_, _, _, status, _) returned repair {
+      status is :verified and repair.opening_id == id and condition is :watertight
+    }
+}
+
+// Nothing else can write an opening, so reporting or rejecting a repair can't touch one.
+claim never uses access.Surveyor.openings except [
+  openings.add,
+  openings.correct,
+  openings.remove,
+  openings.set_condition,
+]
+
 fn add_routes(edit router: http.Router<Text>) {
   accounts.add_routes(edit router)
   vessels.add_routes(edit router)

@@ -86,11 +86,15 @@ fn remove(surveyor: Surveyor, edit tx: Tx, id: Int) {
 data Inspection is Json { found: Verdict }
 
 fn inspect(surveyor: Surveyor, edit tx: Tx, id: Int, inspection: Inspection) -> Recorded {
-  opening = error.found(tx.find<Recorded>(surveyor.openings(), id))
-  condition = survey.after_inspection(opening.kind, opening.condition, inspection.found)
-    else fail error.conflict("a hole is only closed by a verified repair", code: "needs_repair")
+  condition = condition_found(edit tx, surveyor, id, inspection.found)
   set_condition(edit tx, surveyor, id, condition)
-  row.required(tx.find<Recorded>(surveyor.openings(), id))
+  row.required(tx.find<Recorded>(surveyor.party.openings(), id))
+}
+
+fn condition_found(edit tx: Tx, surveyor: Surveyor, id: Int, found: Verdict) -> Condition {
+  opening = error.found(tx.find<Recorded>(surveyor.party.openings(), id))
+  survey.after_inspection(opening.kind, opening.condition, found)
+    else fail error.conflict("a hole is only closed by a verified repair", code: "needs_repair")
 }
 
 pub fn set_condition(edit tx: Tx, surveyor: Surveyor, id: Int, condition: Condition) {
