@@ -45,12 +45,37 @@ pub spec fn is_about(finding: Finding, compartment: Compartment) -> Bool {
     and finding.essential_machinery == compartment.essential_machinery
 }
 
+// The first to flood comes first, and the dry come last. Ties go by id.
+pub spec fn may_precede(first: Finding, second: Finding) -> Bool {
+  if first.flood_height_mm == second.flood_height_mm {
+    return first.compartment_id <= second.compartment_id
+  }
+
+  earlier = first.flood_height_mm else return false
+  later = second.flood_height_mm else return true
+  earlier < later
+}
+
 // Returns a finding for each of the other compartments: the first to flood first, and the dry last.
 pub fn for_leak(compartments: [Compartment], openings: [Opening], leak: Int) -> List<Finding> {
   claim every finding in result { is_never_lower(openings, leak, finding) }
   claim every finding in result { is_backed_by_a_path(openings, leak, finding) }
   claim every compartment in compartments {
     compartment.id == leak or any finding in result { is_about(finding, compartment) }
+  }
+
+  // None is listed twice, and nothing else is listed.
+  claim every id: Int {
+    result.count(finding => finding.compartment_id == id)
+      == compartments.count(compartment => compartment.id == id and id != leak)
+  }
+
+  claim every finding in result {
+    any compartment in compartments { is_about(finding, compartment) }
+  }
+
+  claim every i in 0..result.size {
+    every j in i..result.size { may_precede(result[i], result[j]) }
   }
 
   reached = flood.spread(openings, leak)

@@ -17,6 +17,12 @@ pub spec fn is_at_least(gain: Gain, other: Gain) -> Bool {
     or (gain.threats_removed == other.threats_removed and gain.rise_mm >= other.rise_mm)
 }
 
+// Repairs that gain the same go by the lower opening, and then by the earlier record.
+pub spec fn breaks_tie(first: Candidate, second: Candidate) -> Bool {
+  first.height_mm < second.height_mm
+    or (first.height_mm == second.height_mm and first.opening_id <= second.opening_id)
+}
+
 // Returns a repair for each opening that lets water through, the best first. With no `leak`, every
 // compartment counts as a place for one. Each opening has to join two of `compartments`.
 pub fn rank(compartments: [Compartment], openings: [Opening], leak: Int?) -> List<Candidate> {
@@ -24,7 +30,13 @@ pub fn rank(compartments: [Compartment], openings: [Opening], leak: Int?) -> Lis
     every j in i..result.size { is_at_least(result[i].gain, result[j].gain) }
   }
 
-  // Every open opening is listed, and no watertight one.
+  claim every i in 0..result.size {
+    every j in i..result.size {
+      if result[i].gain == result[j].gain { breaks_tie(result[i], result[j]) }
+    }
+  }
+
+  // Every open opening is listed once, as it was recorded, and no watertight one.
   claim every opening in openings {
     opening.condition is :watertight
       or any candidate in result { candidate.opening_id == opening.id }
@@ -32,8 +44,16 @@ pub fn rank(compartments: [Compartment], openings: [Opening], leak: Int?) -> Lis
 
   claim every candidate in result {
     any opening in openings {
-      opening.id == candidate.opening_id and opening.condition is not :watertight
+      opening.id == candidate.opening_id
+        and opening.name == candidate.name
+        and opening.height_mm == candidate.height_mm
+        and opening.condition is not :watertight
     }
+  }
+
+  claim every id: Int {
+    result.count(candidate => candidate.opening_id == id)
+      == openings.count(opening => opening.id == id and opening.condition is not :watertight)
   }
 
   open = openings.filter(opening => opening.is_open())
