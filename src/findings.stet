@@ -1,6 +1,7 @@
 // What an owner is told about a leak in one compartment.
 import json { Json }
 import ./flood { Reach, Step, flood_height, is_path }
+import ./heights { dry, height_between }
 import ./survey { Compartment, Height, Opening }
 
 pub data Finding {
@@ -64,6 +65,11 @@ pub fn for_leak(compartments: [Compartment], openings: [Opening], leak: Int) -> 
     compartment.id == leak or any finding in result { is_about(finding, compartment) }
   }
 
+  // The ranking's gains are claimed in terms of this height.
+  claim every finding in result {
+    (finding.flood_height_mm else dry) == height_between(openings, leak, finding.compartment_id)
+  }
+
   // None is listed twice, and nothing else is listed.
   claim every id: Int {
     result.count(finding => finding.compartment_id == id)
@@ -98,6 +104,7 @@ pub fn for_leak(compartments: [Compartment], openings: [Opening], leak: Int) -> 
       floods_at(openings, leak, reach.path, finding)
     }
 
+    proof heights.is_what_spreads(openings, leak, reached, compartment.id)
     findings.push(finding)
   }
 

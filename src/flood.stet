@@ -105,7 +105,7 @@ pub fn spread(openings: [Opening], leak: Int) -> Map<Int, Reach> {
 
 // ## Why the search is right
 
-spec fn are_real(openings: [Opening], leak: Int, reached: Map<Int, Reach>) -> Bool {
+pub spec fn are_real(openings: [Opening], leak: Int, reached: Map<Int, Reach>) -> Bool {
   every id, reach in reached {
     is_path(openings, leak, reach.path, id) and reach.height_mm == flood_height(reach.path)
   }
