@@ -2,9 +2,13 @@
 //
 // A threat is a leak in one compartment that can reach the machinery in another. Sealing an opening
 // removes some threats, or raises their flood heights.
+part proofs/pools
+
 import graph { UnionFind }
 import json { Json }
-import ./survey { Compartment, Height, Opening }
+import ./heights { dry }
+import ./pairs
+import ./survey { Compartment, Height, Opening, min_height }
 
 // The rise is the sum over all threats.
 pub data Gain { threats_removed: Int = 0, rise_mm: Int = 0 }
@@ -107,12 +111,25 @@ fn Layout.new(compartments: [Compartment], open: [Opening], leak: Int?) -> Layou
 data Exposure { threats: Int = 0, total_height_mm: Int = 0, joined_by: List<Int> = [] }
 
 fn Layout.exposure(self, sealed: Int?) -> Exposure {
+  spec pass = Pass { layout: self, sealed }
+  claim result.threats == pass.threats(@links.size)
+  claim result.total_height_mm == pass.total_height(@links.size)
+  claim pass.lists_joins(@links.size, result.joined_by)
+
   var sets = UnionFind.new(), pools = copy @pools, exposure = Exposure {}
-  for link in @links {
+  proof before_any_link(pass)
+  for at, link in @links {
+    invariant every position: Int { sets.smallest_in_set(position) == pass.pool_of(at, position) }
+    invariant pass.has_totals(at, pools) and pass.lists_joins(at, exposure.joined_by)
+    invariant exposure.threats == pass.threats(at)
+    invariant exposure.total_height_mm == pass.total_height(at)
+
+    proof idle_link(pass, at, pools)
     if sealed == link.opening_id { continue }
     (a, b) = (sets.find(link.a), sets.find(link.b))
     if a == b { continue }
 
+    spec earlier = pools
     threats = pools[a].leaks * pools[b].machinery + pools[b].leaks * pools[a].machinery
     exposure.threats += threats
     exposure.total_height_mm += threats * link.height_mm
@@ -123,6 +140,8 @@ fn Layout.exposure(self, sealed: Int?) -> Exposure {
       leaks: pools[a].leaks + pools[b].leaks,
       machinery: pools[a].machinery + pools[b].machinery,
     }
+
+    proof joining_link(pass, at, earlier, pools)
   }
 
   exposure
