@@ -119,3 +119,99 @@ pub proof fn is_what_spreads(openings: [Opening], leak: Int, reached: Map<Int, R
   no_lower_than_levels(openings, id => height_in(reached, id), leak, to)
   if reached.has(to) { no_higher_than_path(openings, leak, reached[to].path, to) }
 }
+
+// ## Sealing an opening
+
+pub spec fn without(openings: [Opening], sealed: Int?) -> [Opening] {
+  openings.filter(opening => sealed != opening.id)
+}
+
+// More openings never raise a flood height.
+proof fn more_is_no_higher(fewer: [Opening], more: [Opening], from: Int, to: Int) {
+  require every opening in fewer { more.has(opening) }
+  claim height_between(more, from, to) <= height_between(fewer, from, to)
+
+  prove every opening in fewer {
+    holds_back(
+      opening,
+      height_between(more, from, opening.compartment_a),
+      height_between(more, from, opening.compartment_b),
+    )
+  } by {
+    if opening.condition is not :watertight {
+      no_higher_than_opening(more, opening)
+      no_higher_than_via(more, from, opening.compartment_a, opening.compartment_b)
+      no_higher_than_via(more, from, opening.compartment_b, opening.compartment_a)
+    }
+  }
+
+  no_lower_than_levels(fewer, id => height_between(more, from, id), from, to)
+}
+
+// A repair never makes a compartment flood sooner.
+pub proof fn sealing_never_lowers(openings: [Opening], sealed: Int, from: Int, to: Int) {
+  claim height_between(openings, from, to) <= height_between(without(openings, sealed), from, to)
+
+  more_is_no_higher(without(openings, sealed), openings, from, to)
+}
+
+pub spec fn cuts_off(openings: [Opening], sealed: Int, from: Int, to: Int) -> Bool {
+  height_between(openings, from, to) < dry
+    and height_between(without(openings, sealed), from, to) == dry
+}
+
+// If sealing an opening parts `x` from `y`, there's no way around it. So whatever still floods
+// never needed it.
+pub proof fn cut_raises_nothing(
+  openings: [Opening],
+  sealed: Int,
+  x: Int,
+  y: Int,
+  from: Int,
+  to: Int,
+) {
+  require every first in openings {
+    every second in openings { first.id != second.id or first == second }
+  }
+
+  require cuts_off(openings, sealed, x, y)
+
+  spec rest = without(openings, sealed)
+  claim height_between(rest, from, to) == dry
+    or height_between(rest, from, to) == height_between(openings, from, to)
+
+  sealing_never_lowers(openings, sealed, from, to)
+  if openings.first_where(opening => opening.id == sealed) is some(cut) {
+    (a, b) = (cut.compartment_a, cut.compartment_b)
+    prove identical((rest + [cut])[..rest.size], rest)
+    more_is_no_higher(openings, rest + [cut], x, y)
+    more_is_no_higher(openings, rest + [cut], from, to)
+    prove height_between(rest, a, b) == dry by {
+      parted_ends(rest, x, y, a, b)
+      parted_ends(rest, x, y, b, a)
+      same_both_ways(rest, a, b)
+    }
+
+    same_both_ways(rest, a, b)
+    same_both_ways(rest, from, a)
+    same_both_ways(rest, from, b)
+    same_both_ways(rest, a, to)
+    same_both_ways(rest, b, to)
+    parted_ends(rest, a, b, from, to)
+    parted_ends(rest, b, a, from, to)
+  } else {
+    more_is_no_higher(openings, rest, x, y)
+  }
+}
+
+// If `x` is parted from `y`, then so is one of the three legs of a way by `a` and `b`.
+proof fn parted_ends(openings: [Opening], x: Int, y: Int, a: Int, b: Int) {
+  claim if height_between(openings, x, y) == dry {
+    height_between(openings, x, a) == dry
+      or height_between(openings, a, b) == dry
+      or height_between(openings, b, y) == dry
+  }
+
+  no_higher_than_via(openings, x, a, y)
+  no_higher_than_via(openings, a, b, y)
+}
