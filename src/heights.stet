@@ -155,6 +155,12 @@ pub proof fn sealing_never_lowers(openings: [Opening], sealed: Int, from: Int, t
   more_is_no_higher(without(openings, sealed), openings, from, to)
 }
 
+pub spec fn have_distinct_ids(openings: [Opening]) -> Bool {
+  every first in openings {
+    every second in openings { first.id != second.id or first == second }
+  }
+}
+
 pub spec fn cuts_off(openings: [Opening], sealed: Int, from: Int, to: Int) -> Bool {
   height_between(openings, from, to) < dry
     and height_between(without(openings, sealed), from, to) == dry
@@ -170,11 +176,7 @@ pub proof fn cut_raises_nothing(
   from: Int,
   to: Int,
 ) {
-  require every first in openings {
-    every second in openings { first.id != second.id or first == second }
-  }
-
-  require cuts_off(openings, sealed, x, y)
+  require have_distinct_ids(openings), cuts_off(openings, sealed, x, y)
 
   spec rest = without(openings, sealed)
   claim height_between(rest, from, to) == dry

@@ -63,3 +63,45 @@ pub proof fn only_one(count: Int, term: fn(Int) -> Int, at: Int) {
   require 0 <= at < count, every i in 0..count { i == at or term(i) == 0 }
   claim range_list(0, count).sum(term) == term(at)
 }
+
+pub proof fn positive_if_any(count: Int, term: fn(Int, Int) -> Int) {
+  require every i in 0..count {
+    every j in 0..count { term(i, j) >= 0 }
+  }
+
+  claim sum(count, term) >= 0
+  claim if sum(count, term) == 0 {
+    every i in 0..count {
+      every j in 0..count { term(i, j) == 0 }
+    }
+  }
+}
+
+// A sum over every pair of positions is one over every pair of items.
+pub proof fn by_items<T: Exact>(items: [T], term: fn(Int, Int) -> Int, item_term: fn(T, T) -> Int) {
+  require every i, first in items {
+    every j, second in items { term(i, j) == item_term(first, second) }
+  }
+
+  claim sum(items.size, term) == items.sum(first => items.sum(second => item_term(first, second)))
+
+  spec all = range_list(0, items.size)
+  prove every i, first in items {
+    all.sum(j => term(i, j)) == items.sum(second => item_term(first, second))
+  } by {
+    by_item(items, j => term(i, j), second => item_term(first, second))
+  }
+
+  by_item(
+    items,
+    i => all.sum(j => term(i, j)),
+    first => items.sum(second => item_term(first, second)),
+  )
+}
+
+proof fn by_item<T: Exact>(items: [T], term: fn(Int) -> Int, item_term: fn(T) -> Int) {
+  require every at, item in items { term(at) == item_term(item) }
+  claim range_list(0, items.size).sum(term) == items.sum(item_term)
+
+  if items.size > 0 { by_item(items[..items.size - 1], term, item_term) }
+}

@@ -2,11 +2,11 @@
 //
 // A threat is a leak in one compartment that can reach the machinery in another. Sealing an opening
 // removes some threats, or raises their flood heights.
-part proofs/pools
+part proofs/pools, proofs/gains
 
 import graph { UnionFind }
 import json { Json }
-import ./heights { dry }
+import ./heights { dry, height_between, without }
 import ./pairs
 import ./survey { Compartment, Height, Opening, min_height }
 
@@ -15,6 +15,49 @@ pub data Gain { threats_removed: Int = 0, rise_mm: Int = 0 }
 pub Gain is Json
 
 pub data Candidate is Json { opening_id: Int, name: Text, height_mm: Height, gain: Gain }
+
+// ## What a repair gains
+// These share no function with the code that they judge.
+
+spec fn is_at_stake(leak: Int?, from: Compartment, to: Compartment) -> Bool {
+  (leak is none or leak == from.id) and to.essential_machinery is not none and from.id != to.id
+}
+
+spec fn is_removed(
+  openings: [Opening],
+  leak: Int?,
+  sealed: Int,
+  from: Compartment,
+  to: Compartment,
+) -> Bool {
+  is_at_stake(leak, from, to) and heights.cuts_off(openings, sealed, from.id, to.id)
+}
+
+spec fn rise(
+  openings: [Opening],
+  leak: Int?,
+  sealed: Int,
+  from: Compartment,
+  to: Compartment,
+) -> Int {
+  before = height_between(openings, from.id, to.id)
+  after = height_between(without(openings, sealed), from.id, to.id)
+  if is_at_stake(leak, from, to) and after < dry { after - before } else { 0 }
+}
+
+pub spec fn is_gain(
+  compartments: [Compartment],
+  openings: [Opening],
+  leak: Int?,
+  sealed: Int,
+  gain: Gain,
+) -> Bool {
+  gain.threats_removed == compartments.sum(
+    from => compartments.count(to => is_removed(openings, leak, sealed, from, to))
+  )
+    and gain.rise_mm
+      == compartments.sum(from => compartments.sum(to => rise(openings, leak, sealed, from, to)))
+}
 
 pub spec fn is_at_least(gain: Gain, other: Gain) -> Bool {
   gain.threats_removed > other.threats_removed
@@ -30,6 +73,14 @@ pub spec fn breaks_tie(first: Candidate, second: Candidate) -> Bool {
 // Returns a repair for each opening that lets water through, the best first. With no `leak`, every
 // compartment counts as a place for one. Each opening has to join two of `compartments`.
 pub fn rank(compartments: [Compartment], openings: [Opening], leak: Int?) -> List<Candidate> {
+  // Both lists are in order of id, so no id is repeated.
+  require every at in 1..compartments.size { compartments[at - 1].id < compartments[at].id }
+  require every at in 1..openings.size { openings[at - 1].id < openings[at].id }
+
+  claim every candidate in result {
+    is_gain(compartments, openings, leak, candidate.opening_id, candidate.gain)
+  }
+
   claim every i in 0..result.size {
     every j in i..result.size { is_at_least(result[i].gain, result[j].gain) }
   }
@@ -61,13 +112,24 @@ pub fn rank(compartments: [Compartment], openings: [Opening], leak: Int?) -> Lis
   }
 
   open = openings.filter(opening => opening.is_open())
-  gains = gains_by_opening(Layout.new(compartments, open, leak))
+  layout = Layout.new(compartments, open, leak)
+  gains = gains_by_opening(layout)
   var candidates = open.map(opening => Candidate {
     opening_id: opening.id,
     name: opening.name,
     height_mm: opening.height_mm,
     gain: gains.get(opening.id) else Gain {},
   })
+
+  proof compartments_differ(compartments)
+  proof openings_differ(openings)
+  prove layout.describes(compartments, openings, leak)
+  prove every candidate in candidates {
+    is_gain(compartments, openings, leak, candidate.opening_id, candidate.gain)
+  } by {
+    sealed = candidate.opening_id
+    measure_is_gain(Trial { layout, compartments, openings, leak, sealed }, candidate.gain)
+  }
 
   // Of two repairs that gain the same, the lower opening is under water first.
   candidates.sort_by(
@@ -88,8 +150,13 @@ data Link { opening_id: Int, a: Size, b: Size, height_mm: Height }
 data Layout { pools: List<Pool>, links: List<Link> }
 
 fn Layout.new(compartments: [Compartment], open: [Opening], leak: Int?) -> Layout {
+  proved require every opening in open { opening.condition is not :watertight }
+  claim result.describes(compartments, open, leak)
+
   var positions = Map<Int, Size>(), pools = List<Pool>()
   for position, compartment in compartments {
+    invariant every id, at in positions { at < position and compartments[at].id == id }
+
     positions[compartment.id] = position
     pools.push(Pool {
       leaks: if leak is none or leak == compartment.id { 1 } else { 0 },
@@ -104,6 +171,7 @@ fn Layout.new(compartments: [Compartment], open: [Opening], leak: Int?) -> Layou
     height_mm: opening.height_mm,
   })
 
+  prove every at, opening in open { stands_for(links[at], compartments, opening) }
   Layout { pools, links: links.sorted_by(link => link.height_mm) }
 }
 
@@ -149,16 +217,32 @@ fn Layout.exposure(self, sealed: Int?) -> Exposure {
 
 // An opening that's left out gains nothing: it joined no pools, so there's as low a way around it.
 fn gains_by_opening(layout: Layout) -> Map<Int, Gain> {
+  claim every id: Int { layout.measures(id, result.get(id) else Gain {}) }
+
   before = layout.exposure(none)
-  Map.of(before.joined_by, id => {
-    after = layout.exposure(id)
+  prove every id: Int {
+    if not before.joined_by.has(id) { layout.measures(id, Gain {}) }
+  } by {
+    idle_opening_gains_nothing(layout, before.joined_by, id)
+  }
 
-    // If any threat is removed, there was no way around the opening. The threats that are left
-    // never went through it, so their heights are as they were.
-    if after.threats < before.threats {
-      return (id, Gain { threats_removed: before.threats - after.threats })
-    }
+  var gains = Map<Int, Gain>()
+  for at, id in before.joined_by {
+    invariant every sealed, gain in gains { layout.measures(sealed, gain) }
+    invariant every sealed in before.joined_by[..at] { gains.has(sealed) }
 
-    (id, Gain { rise_mm: after.total_height_mm - before.total_height_mm })
-  })
+    gains[id] = gain_between(before, layout.exposure(id))
+  }
+
+  gains
+}
+
+fn gain_between(before: Exposure, after: Exposure) -> Gain {
+  // If any threat is removed, there was no way around the opening. The threats that are left never
+  // went through it, so their heights are as they were.
+  if after.threats < before.threats {
+    return Gain { threats_removed: before.threats - after.threats }
+  }
+
+  Gain { rise_mm: after.total_height_mm - before.total_height_mm }
 }
