@@ -5,6 +5,7 @@ import server/db { Schema }
 import server/request_search
 import server/scenarios { anonymous }
 import server/test_db
+import ./played { Turn }
 import ./scenes { Ship, add_person, add_ship, admin }
 
 with scenarios
@@ -411,6 +412,15 @@ test "the ranking's rise is what the findings show once that repair is verified"
     expect after.int_at("repairs.0.gain.threats_removed") == 1
     expect owner.get("{url}?leak=99").status() == 404 and owner.get("{url}?leak=").status() == 400
   })
+}
+
+// ## Against a model
+
+type Turns = List<Turn> where 12 <= it.size <= 30
+
+test "after any run of survey work, the findings and the ranking are the model's" (turns: Turns) {
+  set_time_limit(5m)
+  with_server(() => played.play(turns))
 }
 
 // ## Who may do what
