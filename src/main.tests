@@ -5,6 +5,7 @@ import server/db { Schema }
 import server/request_search
 import server/scenarios { anonymous }
 import server/test_db
+import server/two_worlds
 import ./played { Turn }
 import ./scenes { Ship, add_person, add_ship, admin }
 
@@ -462,6 +463,48 @@ test "each route keeps vessels apart, and each role to its job" {
     :shared_input("PUT /vessels/:vessel/parties/:account", "account"),
     :untested("/accounts/*"),  // Only an admin can call these.
   ])
+}
+
+// Ids come from counters that all vessels share, so both worlds add the same number of rows.
+test "nothing that an outsider is sent depends on what a vessel's survey says" {
+  set_time_limit(5m)
+  two_worlds.run(with_server, worlds => {
+    (ship, other) = (add_ship("Tui"), add_ship("Kea"))
+    dismissed = add_person("kim", "surveyor")
+    ship.engage(dismissed)
+    expect ship.owner.client.delete("{ship.url}/parties/{dismissed.id}").status() == 204
+
+    (hold, engine) = (ship.add_compartment("Hold"), ship.add_compartment("Engine room", "Engine"))
+    (peak, aft) = (other.add_compartment("Forepeak"), other.add_compartment("Aft", "Rudder"))
+    _ = other.report_repair(other.add_opening("hole", peak, aft, 700))
+    _ = worlds.secretly_either(
+      owner: ship.owner.client,
+      outsiders: [
+        other.owner.client,
+        other.surveyor.client,
+        other.yard.client,
+        dismissed.client,
+        admin(),
+        anonymous(),
+      ],
+      () => {
+        _ = ship.add_compartment("Store", "Radio")
+        ship.verify(ship.report_repair(ship.add_opening("hole", hold, engine, 400)).int_at("id"))
+      },
+      () => {
+        void = ship.add_compartment("Void")
+        ship.report_repair(ship.add_opening("door", hold, void, 900))
+      },
+    )
+
+    worlds.also_get([
+      "{ship.url}/findings?leak={hold}",
+      "{other.url}/findings?leak={hold}",
+      "{other.url}/findings?leak={peak}",
+      "{other.url}/ranking?leak={hold}",
+      "{other.url}/repairs?status=verified",
+    ])
+  })
 }
 
 test "no run of requests breaks one of the database's rules, or gets a 500" (
