@@ -318,6 +318,26 @@ test "when a repair is verified and rejected at once, one wins and the findings 
   })
 }
 
+// The other inspection either comes first and is overruled, or comes second and is refused.
+test "a repaired hole that's found open stays open, whatever another surveyor finds at once" {
+  with_server(() => {
+    HoledShip { ship, hold, hole } = add_holed_ship()
+    expect ship.verify(ship.report_repair(hole).int_at("id")).status() == 200
+    other = Ship { ..copy ship, surveyor: add_person("kim", "surveyor") }
+    ship.engage(other.surveyor)
+
+    finder = each(0, 1)
+    statuses = simulate(only: [], () => tasks.map_index(2, i => if i == finder {
+      ship.inspect(hole, "open").status()
+    } else {
+      other.inspect(hole, "watertight").status()
+    }))
+
+    expect statuses[finder] == 200 and statuses[1 - finder] is 200 | 409
+    expect engine_floods_at(ship, hold) == "400"
+  })
+}
+
 test "a crash during a verification leaves the repair and the findings in step" {
   set_time_limit(5m)
   with_server(() => {
