@@ -99,7 +99,6 @@ proof fn no_higher_than_path(openings: [Opening], leak: Int, path: [Step], to: I
     from = place_after(leak, path, last)
     no_higher_than_path(openings, leak, path[..last], from)
     no_higher_than_via(openings, leak, from, to)
-    prove flood.is_step(openings, from, path[last])
     prove every opening in openings {
       if flood.leads(opening, from, to) { height_between(openings, from, to) <= opening.height_mm }
     } by {
@@ -151,8 +150,6 @@ proof fn more_is_no_higher(fewer: [Opening], more: [Opening], from: Int, to: Int
 // A repair never makes a compartment flood sooner.
 pub proof fn sealing_never_lowers(openings: [Opening], sealed: Int, from: Int, to: Int) {
   claim height_between(openings, from, to) <= height_between(without(openings, sealed), from, to)
-
-  more_is_no_higher(without(openings, sealed), openings, from, to)
 }
 
 pub spec fn have_distinct_ids(openings: [Opening]) -> Bool {
@@ -185,7 +182,6 @@ pub proof fn cut_raises_nothing(
   sealing_never_lowers(openings, sealed, from, to)
   if openings.first_where(opening => opening.id == sealed) is some(cut) {
     (a, b) = (cut.compartment_a, cut.compartment_b)
-    prove identical((rest + [cut])[..rest.size], rest)
     more_is_no_higher(openings, rest + [cut], x, y)
     more_is_no_higher(openings, rest + [cut], from, to)
     prove height_between(rest, a, b) == dry by {
@@ -194,15 +190,12 @@ pub proof fn cut_raises_nothing(
       same_both_ways(rest, a, b)
     }
 
-    same_both_ways(rest, a, b)
     same_both_ways(rest, from, a)
     same_both_ways(rest, from, b)
     same_both_ways(rest, a, to)
     same_both_ways(rest, b, to)
     parted_ends(rest, a, b, from, to)
     parted_ends(rest, b, a, from, to)
-  } else {
-    more_is_no_higher(openings, rest, x, y)
   }
 }
 
@@ -213,7 +206,4 @@ proof fn parted_ends(openings: [Opening], x: Int, y: Int, a: Int, b: Int) {
       or height_between(openings, a, b) == dry
       or height_between(openings, b, y) == dry
   }
-
-  no_higher_than_via(openings, x, a, y)
-  no_higher_than_via(openings, a, b, y)
 }

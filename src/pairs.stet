@@ -37,12 +37,6 @@ pub proof fn scale(count: Int, term: fn(Int, Int) -> Int, factor: Int) {
   claim sum(count, (i, j) => factor * term(i, j)) == factor * sum(count, term)
 
   spec all = range_list(0, count)
-  prove every i in all {
-    all.sum(j => factor * term(i, j)) == factor * all.sum(j => term(i, j))
-  } by {
-    sum_scaled(all, factor, j => term(i, j), j => factor * term(i, j))
-  }
-
   sum_scaled(all, factor, i => all.sum(j => term(i, j)), i => all.sum(j => factor * term(i, j)))
 }
 
@@ -84,24 +78,4 @@ pub proof fn by_items<T: Exact>(items: [T], term: fn(Int, Int) -> Int, item_term
   }
 
   claim sum(items.size, term) == items.sum(first => items.sum(second => item_term(first, second)))
-
-  spec all = range_list(0, items.size)
-  prove every i, first in items {
-    all.sum(j => term(i, j)) == items.sum(second => item_term(first, second))
-  } by {
-    by_item(items, j => term(i, j), second => item_term(first, second))
-  }
-
-  by_item(
-    items,
-    i => all.sum(j => term(i, j)),
-    first => items.sum(second => item_term(first, second)),
-  )
-}
-
-proof fn by_item<T: Exact>(items: [T], term: fn(Int) -> Int, item_term: fn(T) -> Int) {
-  require every at, item in items { term(at) == item_term(item) }
-  claim range_list(0, items.size).sum(term) == items.sum(item_term)
-
-  if items.size > 0 { by_item(items[..items.size - 1], term, item_term) }
 }

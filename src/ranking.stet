@@ -123,7 +123,6 @@ pub fn rank(compartments: [Compartment], openings: [Opening], leak: Int?) -> Lis
 
   proof compartments_differ(compartments)
   proof openings_differ(openings)
-  prove layout.describes(compartments, openings, leak)
   prove every candidate in candidates {
     is_gain(compartments, openings, leak, candidate.opening_id, candidate.gain)
   } by {
@@ -171,7 +170,6 @@ fn Layout.new(compartments: [Compartment], open: [Opening], leak: Int?) -> Layou
     height_mm: opening.height_mm,
   })
 
-  prove every at, opening in open { stands_for(links[at], compartments, opening) }
   Layout { pools, links: links.sorted_by(link => link.height_mm) }
 }
 

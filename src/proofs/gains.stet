@@ -56,24 +56,11 @@ spec fn has_distinct_ids(compartments: [Compartment]) -> Bool {
 proof fn compartments_differ(compartments: [Compartment]) {
   require every at in 1..compartments.size { compartments[at - 1].id < compartments[at].id }
   claim has_distinct_ids(compartments)
-
-  all_ascend(compartments.map(compartment => compartment.id))
 }
 
 proof fn openings_differ(openings: [Opening]) {
   require every at in 1..openings.size { openings[at - 1].id < openings[at].id }
   claim heights.have_distinct_ids(openings)
-
-  all_ascend(openings.map(opening => opening.id))
-}
-
-proof fn all_ascend(ids: [Int]) {
-  require every at in 1..ids.size { ids[at - 1] < ids[at] }
-  claim every j in 0..ids.size {
-    every i in 0..j { ids[i] < ids[j] }
-  }
-
-  if ids.size > 0 { all_ascend(ids[..ids.size - 1]) }
 }
 
 // ## Two compartments are joined at the flood height between them
@@ -104,6 +91,7 @@ proof fn link_is_followed(pass: Pass, done: Int, at: Int, from: Int) {
   if done > at + 1 {
     link_is_followed(pass, done - 1, at, from)
   } else {
+    // The links rise, so an end that the water had already reached is no higher than this link.
     joined_below(pass, at, at, from, link.a)
     joined_below(pass, at, at, from, link.b)
   }
@@ -133,15 +121,12 @@ proof fn joined_no_lower(
   joined_no_lower(pass, compartments, openings, at, i, j)
   if pass.joined_at(done, i, j) == pass.joined_at(at, i, j) { return }
 
-  prove pass.joins(at)
-  prove any opening in openings { stands_for(link, compartments, opening) }
   (near, far) = if pass.pool_of(at, i) == pass.pool_of(at, link.a) {
     (link.a, link.b)
   } else {
     (link.b, link.a)
   }
 
-  prove pass.joined_at(at, i, near) < dry and pass.joined_at(at, far, j) < dry
   if openings.first_where(opening => stands_for(link, compartments, opening)) is some(opening) {
     heights.no_higher_than_opening(rest, opening)
   }
@@ -177,7 +162,6 @@ proof fn joined_at_flood_height(
       pass.joined_at(done, i, position_of(compartments, opening.compartment_b)),
     )
   } by {
-    prove openings.has(opening)
     if pass.layout.links.find_where(link => stands_for(link, compartments, opening)) is some(at) {
       link_is_followed(pass, done, at, i)
     }
@@ -219,7 +203,6 @@ proof fn same_pools(before: Pass, after: Pass, joined_by: [Int], done: Int, i: I
   if before.layout.links.get(done - 1) is some(link) {
     same_pools(before, after, joined_by, done - 1, i, j)
     same_pools(before, after, joined_by, done - 1, link.a, link.b)
-    prove after.sealed != link.opening_id or not before.joins(done - 1)
   }
 }
 
@@ -294,7 +277,6 @@ proof fn one_pair(trial: Trial, i: Int, j: Int) {
   joined_at_flood_height(trial.before(), trial.compartments, trial.openings, i, j)
   joined_at_flood_height(trial.after(), trial.compartments, trial.openings, i, j)
   (from, to) = (trial.compartments[i].id, trial.compartments[j].id)
-  prove (from == to) == (i == j)
   heights.sealing_never_lowers(trial.openings, trial.sealed, from, to)
 }
 
@@ -348,8 +330,6 @@ proof fn no_rise_if_removed(trial: Trial) {
         trial.compartments[j].id,
       )
     }
-
-    pairs.all_zero(trial.size(), (i, j) => trial.rise(i, j))
   } else {
     pairs.all_zero(trial.size(), (i, j) => trial.removed(i, j))
   }

@@ -148,8 +148,10 @@ proof fn joining_link(pass: Pass, at: Int, earlier: [Pool], pools: [Pool]) {
   claim pass.threats(at + 1) == pass.threats(at) + added
   claim pass.total_height(at + 1) == pass.total_height(at) + added * link.height_mm
 
+  // So `earlier` has the totals of both pools.
   pool_is_its_own(pass, at, link.a)
   pool_is_its_own(pass, at, link.b)
+
   pools_multiply(pass, at, a, b)
   joining_adds_threats(pass, at, a, b, link.height_mm)
   prove every pool in 0..pools.size {
