@@ -8,6 +8,9 @@
   the service would need each vessel's depth.
 - **Can a repair be partial?** Today a verified repair seals its opening. If a yard only raises a
   sill, the surveyor rejects the repair and corrects the opening's height.
+- **May owners tell how busy other vessels are?** Ids come from counters that all vessels share. So
+  a gap in mine shows how many compartments, openings or repairs were added elsewhere, though not
+  to which vessel, or what they say. Hiding that would take random ids, which would change the API.
 
 ## Rules that must always hold
 1. A compartment never floods lower than I'm told, and one that's called dry can't be reached at all.

@@ -76,21 +76,43 @@ by `threats_removed`, and then by `rise_mm`, the total rise in the remaining thr
 Without `leak`, it counts a leak in each compartment.
 
 ## What's proved, and what isn't
-**Proved,** for any compartments and openings that the calculation is given, whenever it returns:
-- Every other compartment gets a finding. No path floods it lower than that says, and no path at all
-  reaches one that's called dry.
+**Proved of the findings,** for any compartments and openings that the calculation is given,
+whenever it returns:
+- Every other compartment is listed once, the first to flood first, and nothing else is listed.
+- No path floods a compartment lower than its finding says, and no path at all reaches one that's
+  called dry.
 - Each flood height is exactly the highest opening of a real path, and for essential machinery that
   path is the one shown.
 - A path may use any opening that isn't watertight, so an uninspected door counts as open.
-- The ranking lists every such opening and no other, in order of the gains that it states.
 
-**Checked by the database at each write:** a hole can't be watertight unless it has had a verified
-repair, only a surveyor's account can be named as deciding a repair, and that decision is final.
+**Proved of the ranking,** on the same terms:
+- It lists each opening that isn't watertight once, and no other.
+- Each gain is exactly the difference between the findings with that opening and without it: the
+  threats that are gone, and the total rise in the rest. No repair lowers a flood height.
+- No repair ranks below one that gains less. Ties go to the lower opening, then the earlier record.
+
+**Proved of every route:** the function that sets an opening's condition is only called for an
+inspection of that opening, or in the transaction that verifies a repair of it. Apart from
+recording, correcting and removing an opening, nothing else uses the surveyor's right to write one.
+So reporting or rejecting a repair can't, for a door or a hole.
+
+**Where the proofs stop.** The first two begin once the survey has been read, and end before the
+reply is written. They don't rule out a panic or a time limit, which gets a 500 and no answer. The
+third knows which functions are called, but not what their SQL does, and wouldn't cover a new way to
+write openings that was added to src/access.stet.
+
+**Checked as it runs:**
+- By the database, at each commit: a hole only becomes watertight in the transaction that verifies a
+  repair of it, so an old repair can't close it again. Verifying a repair leaves its opening
+  watertight. Only a surveyor's account can be named as deciding a repair, and a decision is final.
+- By the ranking, on each call: the compartments and openings come in order of id, with no repeats.
 
 **Only tested:**
-- The gains themselves, against a model that seals each opening and floods the vessel again.
-- Reading the survey from the database, the order of the findings, and writing the replies.
-- That a reported or rejected repair changes no finding, and that one which has failed needs a new
-  repair. Verifying is also tested with races and crashes.
-- Who may see and change what, on every route.
+- Reading the survey, what each statement saves, and writing the replies. The server is compared
+  with a plain model after each step of drawn runs of recording, inspecting, correcting, removing
+  and repairing, on a vessel of four compartments.
+- That correcting an opening leaves its condition alone, and that valid requests are accepted.
+- Races between surveyors, and a crash during a verification.
+- Who may see and change what, on every route, and that no reply to an outsider depends on what a
+  survey says. That leaves out how long a reply takes, and the gaps between ids (see NOTES.md).
 - The largest vessel, whose findings and ranking each take about 0.1 s.

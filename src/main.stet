@@ -29,7 +29,7 @@ claim before openings.set_condition(_, _, id, condition) inside db.change {
     }
 }
 
-// Nothing else can write an opening, so reporting or rejecting a repair can't touch one.
+// Only these get the openings to write, so reporting or rejecting a repair can't touch one.
 claim never uses access.Surveyor.openings except [
   openings.add,
   openings.correct,
