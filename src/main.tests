@@ -28,6 +28,13 @@ test "only an admin adds accounts, and a new token ends the last one" {
   })
 }
 
+test "the first admin's token is a setting, so a request can't replace it" {
+  with_server(() => {
+    expect admin().post("/accounts/1/token", "").status() == 409
+    expect admin().get("/accounts").status() == 200
+  })
+}
+
 test "only an admin lists the accounts, and sees no token" {
   with_server(() => {
     kim = add_person("kim", "owner")
