@@ -7,7 +7,7 @@ import server/scenarios { anonymous }
 import server/test_db
 import server/two_worlds
 import ./played { Turn }
-import ./scenes { Ship, add_person, add_ship, admin }
+import ./scenes { Person, Ship, add_person, add_ship, admin }
 
 with scenarios
 with Keys, KeyChecks = scenes.server_keys()
@@ -32,6 +32,29 @@ test "the first admin's token is a setting, so a request can't replace it" {
   with_server(() => {
     expect admin().post("/accounts/1/token", "").status() == 409
     expect admin().get("/accounts").status() == 200
+  })
+}
+
+// The first admin, or one of the accounts that follow, which have a role each.
+type AccountPick = Int where 0 <= it <= 4
+type AccountPicks = List<AccountPick> where 1 <= it.size <= 8
+
+test "after any replacements, each account has exactly one token that works" (picks: AccountPicks) {
+  set_time_limit(5m)
+  with_server(() => {
+    var latest: List<Person> = [Person { id: 1, client: admin() }], replaced = List<Person>()
+    for role in Role.all { latest.push(add_person("new {role.name}", role.name)) }
+    for pick in picks {
+      id = latest[pick].id
+      reply = admin().post("/accounts/{id}/token", "")
+      if reply.status() == 409 and id == 1 { continue }
+
+      client = scenes.with_token("holder {id}", reply.text_at("token"))
+      replaced.push(replace(edit latest[pick], Person { id, client }))
+    }
+
+    for person in latest { expect person.client.get("/vessels").status() == 200 }
+    for person in replaced { expect person.client.get("/vessels").status() == 401 }
   })
 }
 
