@@ -43,7 +43,7 @@ api $owner GET '/vessels/1/findings?leak=1'  # Now it floods at 1500 mm, by the 
 | Route | Who | Body |
 |-|-|-|
 | `GET`, `POST /accounts` | admin | `name`, `role` (`owner`, `surveyor`, `boatyard` or `admin`) |
-| `POST /accounts/:id/token` | admin | None. The account's last token stops working |
+| `POST /accounts/:id/token` | admin | None. The account's last token stops working. Account 1 gets 409: change ADMIN_TOKEN instead |
 | `GET /directory` | any account | None. It lists the surveyors and boatyards |
 | `GET /vessels` | any account | None. It lists the caller's vessels |
 | `POST /vessels` | an owner | `name` |

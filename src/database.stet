@@ -138,5 +138,14 @@ pub Migrations is db.Schema {
           or exists (select 1 from opening where id = new.opening_id and condition = 'watertight')
         """,
     ),
+    // A stored token would go on working after ADMIN_TOKEN was changed.
+    db.step(
+      "first_admin_has_no_stored_token",
+      """
+        update account set token_hash = null where id = 1;
+        alter table account add constraint first_admin_has_no_stored_token
+          check (id <> 1 or token_hash is null)
+        """,
+    ),
   ]
 }

@@ -35,6 +35,17 @@ test "the first admin's token is a setting, so a request can't replace it" {
   })
 }
 
+const token_stored_for_first_admin: Sql =
+  "update account set token_hash = sha256('issued by an earlier build') where id = 1"
+
+test "upgrading ends a token that was stored for the first admin" {
+  earlier_steps = database.Migrations.steps[..13]
+  test_db.run(main, earlier_steps, inserts: [token_stored_for_first_admin], () => {
+    expect scenes.with_token("kim", "issued by an earlier build").get("/accounts").status() == 401
+    expect admin().get("/accounts").status() == 200
+  })
+}
+
 // The first admin, or one of the accounts that follow, which have a role each.
 type AccountPick = Int where 0 <= it <= 4
 type AccountPicks = List<AccountPick> where 1 <= it.size <= 8
