@@ -526,6 +526,37 @@ test "each route keeps vessels apart, and each role to its job" {
   ])
 }
 
+// Starts a request, and replaces its sender's token while its body is still on the way.
+fn send_as_token_is_replaced(sender: Person, method: Str, path: Str) -> Int {
+  statuses = tasks.map_index(2, i => {
+    if i == 0 {
+      return sender.client.with_slow_body(2s).call(method, path, `{   }`).status()
+    }
+
+    scenarios.wait(1s)
+    admin().post("/accounts/{sender.id}/token", "").status()
+  })
+
+  expect statuses[1] == 201
+  statuses[0]
+}
+
+test "a surveyor's replaced token can't finish verifying a repair" {
+  with_server(() => {
+    HoledShip { ship, hold, hole } = add_holed_ship()
+    path = "{ship.url}/repairs/{ship.report_repair(hole).int_at("id")}/verify"
+    expect send_as_token_is_replaced(ship.surveyor, "POST", path) == 401
+    expect engine_floods_at(ship, hold) == "400"
+  })
+}
+
+test "an admin's replaced token can't finish issuing itself a new one" {
+  with_server(() => {
+    kim = add_person("kim", "admin")
+    expect send_as_token_is_replaced(kim, "POST", "/accounts/{kim.id}/token") == 401
+  })
+}
+
 // Ids come from counters that all vessels share, so both worlds add the same number of rows.
 test "nothing that an outsider is sent depends on what a vessel's survey says" {
   set_time_limit(5m)
