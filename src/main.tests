@@ -557,6 +557,27 @@ test "an admin's replaced token can't finish issuing itself a new one" {
   })
 }
 
+// This finds each route by itself, so it covers new ones too.
+test "no route serves a token that was replaced while its request was on the way" {
+  with_server(() => {
+    HoledShip { ship, .. } = add_holed_ship()
+    kim = add_person("kim", "admin")
+    routes = scenarios.served_routes().filter(((_, pattern)) => pattern != "/healthz")
+    expect not routes.is_empty()
+
+    var let_in = List<Text>()
+    for (method, pattern) in routes {
+      id = if pattern.starts_with("/accounts") { kim.id } else { ship.surveyor.id }
+      for path in scenarios.fill_in_path(pattern, ["1"]) {
+        status = send_as_token_is_replaced(scenes.sign_in("thief", id), method, path)
+        if status != 401 { let_in.push("{method} {path}") }
+      }
+    }
+
+    expect let_in == []
+  })
+}
+
 // Ids come from counters that all vessels share, so both worlds add the same number of rows.
 test "nothing that an outsider is sent depends on what a vessel's survey says" {
   set_time_limit(5m)
