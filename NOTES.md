@@ -19,6 +19,7 @@
 4. A repair changes my findings only after a surveyor has verified it.
 5. A repair gains what the ranking says it does, and none ranks below one that gains less.
 6. Only my vessel's owner and the people they've engaged see it, and only its surveyors change the survey.
+7. My account has one token at a time, and once it's replaced, nothing more is saved under the old one.
 
 ## Other rules
 - Water passes both ways through an opening, at its height exactly. The sea isn't a compartment, and

@@ -24,22 +24,47 @@ pub Role is Row
 // The first migration adds this account.
 pub const first_admin_id = 1
 
+// Who signed in, and with which stored token. That's none for ADMIN_TOKEN.
+pub type Bearer { account_id: Int, token_hash: [u8; 32]? }
+
+fn Bearer.account_name(self) -> Text { "{@account_id}" }
+
 data TokenHolder is Row { id: Int, role: Role }
 
 // The first admin's token is a setting. Every other is stored, as its hash.
-pub fn sign_in(request: http.SignInRequest, admin_token: keys.Key) -> auth.SignIn<Text> {
+pub fn sign_in(request: http.SignInRequest, admin_token: keys.Key) -> auth.SignIn<Bearer> {
   proof = auth.verify_key("ADMIN_TOKEN", request.bearer(), admin_token) catch e {
     return auth.key_unavailable(e)
   }
 
   if proof is not none {
-    return auth.by_proof_lookup(proof, _ => :found("{first_admin_id}", Int(Role.admin)))
+    return auth.by_proof_lookup_with_id(
+      proof,
+      _ => :found(Bearer { account_id: first_admin_id, token_hash: none }, Int(Role.admin)),
+      bearer => bearer.account_name(),
+    )
   }
 
-  auth.by_hash(request.bearer(), hash => {
-    holder = Accounts.whole().find_by_token<TokenHolder>("token_hash", hash) else return :unknown
-    :found("{holder.id}", Int(holder.role))
-  })
+  auth.by_hash_with_id(request.bearer(), hash => find_bearer(hash), bearer => bearer.account_name())
+}
+
+fn find_bearer(hash: [u8; 32]) -> auth.LookupResult<Bearer> {
+  holder = Accounts.whole().find_by_token<TokenHolder>("token_hash", hash) else return :unknown
+  :found(Bearer { account_id: holder.id, token_hash: hash }, Int(holder.role))
+}
+
+// Sign-in comes before a request's body is read, and a client can hold that back until its token
+// has been replaced. So admitting a caller checks the token again.
+fn check_token(edit tx: Tx, by: SignedIn<Bearer>) {
+  hash = by.id.token_hash else return
+  _ = tx.one<Int>("select id from {Accounts.readable(by.owner())} where token_hash = {hash}")
+    else fail error.new(401, "that token has been replaced", code: "token_replaced")
+}
+
+// A write also locks its caller's account, so that the token can't be replaced until it commits.
+fn hold_token(edit tx: Tx, by: SignedIn<Bearer>) {
+  _ = tx.one<Int>("select id from {Accounts.writable(by.owner())} for no key update")
+  check_token(edit tx, by)
 }
 
 // ## Accounts
@@ -52,8 +77,32 @@ Accounts is tables.OfMember {
   fixed = ["role"]
 }
 
-pub fn accounts_for_admin(admin: Staff<Text>) -> sql.Writable<Accounts, sql.Everyone> {
-  Accounts.whole().for_staff(admin)
+// Anyone who is signed in.
+pub check Account { by: SignedIn<Bearer> }
+
+pub Account is verbs.Caller<Bearer> {
+  checks = ["token"]
+  fn admit(take by: SignedIn<Bearer>, _given: (), edit tx: Tx) -> Account {
+    check_token(edit tx, by)
+    Account { by }
+  }
+}
+
+pub check Admin { by: Staff<Bearer> }
+
+pub Admin is verbs.Caller<Bearer> {
+  checks = ["token"]
+  fn admit(take by: Staff<Bearer>, _given: (), edit tx: Tx) -> Admin {
+    check_token(edit tx, http.caller_of_staff(by))
+    Admin { by }
+  }
+}
+
+pub fn Admin.accounts(self) -> sql.Rows<Accounts> { Accounts.whole().for_staff(@by).read_only() }
+
+pub fn Admin.accounts_to_write(self, edit tx: Tx) -> sql.Writable<Accounts, sql.Everyone> {
+  hold_token(edit tx, http.caller_of_staff(@by))
+  Accounts.whole().for_staff(@by)
 }
 
 pub data Profile is Json, Row { id: Int, name: Text, role: Role }
@@ -63,7 +112,7 @@ pub fn directory() -> sql.Rows<Profile> {
   Accounts.whole().any_owner_read<Profile>("role in ('surveyor', 'boatyard')")
 }
 
-// ## Callers
+// ## A vessel's callers
 // Whoever isn't a party to the vessel in the path gets 404, as if it didn't exist, and a party in
 // the wrong role gets 403. In a change, admitting a party also locks the vessel.
 
@@ -74,54 +123,57 @@ data InVessel { vessel: Int }
 
 pub check Party { vessel: owned.TenantOf<Aboard>, pub readonly account: auth.Owner }
 
-pub Party is verbs.Caller<Text> {
+pub Party is verbs.Caller<Bearer> {
   checks = ["party"]
   may_write = false
-  fn admit(take by: SignedIn<Text>, given: InVessel, edit tx: Tx) -> Party {
+  fn admit(take by: SignedIn<Bearer>, given: InVessel, edit tx: Tx) -> Party {
+    check_token(edit tx, by)
     admit_party(edit tx, by, given)
   }
 }
 
-fn admit_party(edit tx: Tx, by: SignedIn<Text>, given: InVessel) -> Party {
+fn admit_party(edit tx: Tx, by: SignedIn<Bearer>, given: InVessel) -> Party {
   (vessel, _) = Parties.admit_in(edit tx, by.owner(), "{given.vessel}")
   Party { vessel, account: by.owner() }
 }
 
+// The vessel is locked first, so that replacing a token doesn't wait for writes that are queued.
+fn admit_writer(edit tx: Tx, by: SignedIn<Bearer>, given: InVessel, role: Role) -> Party {
+  party = admit_party(edit tx, by, given)
+  hold_token(edit tx, by)
+  check_role(by, role)
+  party
+}
+
 // No route changes an account's role, so the one that was read at sign-in still holds.
-fn check_role(by: SignedIn<Text>, role: Role) {
+fn check_role(by: SignedIn<Bearer>, role: Role) {
   if by.role != Int(role) { fail error.forbidden("your role may not do that") }
 }
 
 pub check Owner { pub readonly party: Party }
 
-pub Owner is verbs.Caller<Text> {
+pub Owner is verbs.Caller<Bearer> {
   checks = ["party", "owner"]
-  fn admit(take by: SignedIn<Text>, given: InVessel, edit tx: Tx) -> Owner {
-    party = admit_party(edit tx, by, given)
-    check_role(by, :owner)
-    Owner { party }
+  fn admit(take by: SignedIn<Bearer>, given: InVessel, edit tx: Tx) -> Owner {
+    Owner { party: admit_writer(edit tx, by, given, :owner) }
   }
 }
 
 pub check Surveyor { pub readonly party: Party }
 
-pub Surveyor is verbs.Caller<Text> {
+pub Surveyor is verbs.Caller<Bearer> {
   checks = ["party", "surveyor"]
-  fn admit(take by: SignedIn<Text>, given: InVessel, edit tx: Tx) -> Surveyor {
-    party = admit_party(edit tx, by, given)
-    check_role(by, :surveyor)
-    Surveyor { party }
+  fn admit(take by: SignedIn<Bearer>, given: InVessel, edit tx: Tx) -> Surveyor {
+    Surveyor { party: admit_writer(edit tx, by, given, :surveyor) }
   }
 }
 
 pub check Boatyard { pub readonly party: Party }
 
-pub Boatyard is verbs.Caller<Text> {
+pub Boatyard is verbs.Caller<Bearer> {
   checks = ["party", "boatyard"]
-  fn admit(take by: SignedIn<Text>, given: InVessel, edit tx: Tx) -> Boatyard {
-    party = admit_party(edit tx, by, given)
-    check_role(by, :boatyard)
-    Boatyard { party }
+  fn admit(take by: SignedIn<Bearer>, given: InVessel, edit tx: Tx) -> Boatyard {
+    Boatyard { party: admit_writer(edit tx, by, given, :boatyard) }
   }
 }
 
@@ -150,14 +202,15 @@ Parties is tables.OfTenant {
 
 Parties is tables.Admits { member_column = "account_id" }
 
-pub fn vessels_of(caller: SignedIn<Text>) -> sql.Rows<Vessels> {
-  Vessels.readable_in(Parties.tenants_of(caller.owner()))
+pub fn vessels_of(caller: Account) -> sql.Rows<Vessels> {
+  Vessels.readable_in(Parties.tenants_of(caller.by.owner()))
 }
 
-// Adds a vessel, with the caller as its owner.
-pub fn add_vessel(edit tx: Tx, caller: SignedIn<Text>, name: Str) -> Owner {
-  check_role(caller, :owner)
-  account = caller.owner()
+// Adds a vessel, with the caller as its owner. Their account stays locked until the commit.
+pub fn add_vessel(edit tx: Tx, caller: Account, name: Str) -> Owner {
+  hold_token(edit tx, caller.by)
+  check_role(caller.by, :owner)
+  account = caller.by.owner()
   vessel = Vessels.add_tenant(edit tx, "name = {name}")
   tx.execute("insert into {Parties.writable(vessel)} (account_id) values ({account.id}::bigint)")
   Owner { party: Party { vessel, account } }

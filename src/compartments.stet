@@ -7,10 +7,10 @@ import server/http { Created }
 import server/row
 import server/row_ids { Id }
 import server/verbs { Verbs }
-import ./access { Compartments, Party, Surveyor }
+import ./access { Bearer, Compartments, Party, Surveyor }
 import ./limits { Name, Paging }
 
-pub fn add_routes(edit router: http.Router<Text>) {
+pub fn add_routes(edit router: http.Router<Bearer>) {
   router.query("GET /vessels/:vessel/compartments", list)
   router.change("POST /vessels/:vessel/compartments", add)
   router.change("PATCH /vessels/:vessel/compartments/:id", correct)

@@ -9,7 +9,7 @@ import system
 import server/config
 import server/db { Db }
 import server/http
-import ./access { Role }
+import ./access { Bearer, Role }
 import ./accounts
 import ./database
 import ./compartments
@@ -37,7 +37,7 @@ claim never uses access.Surveyor.openings except [
   openings.set_condition,
 ]
 
-fn add_routes(edit router: http.Router<Text>) {
+fn add_routes(edit router: http.Router<Bearer>) {
   accounts.add_routes(edit router)
   vessels.add_routes(edit router)
   compartments.add_routes(edit router)

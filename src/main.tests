@@ -578,6 +578,45 @@ test "no route serves a token that was replaced while its request was on the way
   })
 }
 
+// The database is slow, so that the replacement falls between each two of the write's statements.
+test "nothing is saved under a token once its replacement has been answered" {
+  set_time_limit(5m)
+  with_server(() => {
+    ship = add_ship("Tui")
+    (id, path, fields) = each(
+      (ship.owner.id, "/vessels", ""),
+      (ship.surveyor.id, "/vessels/1/compartments", ""),
+      (add_person("kim", "admin").id, "/accounts", `,"role":"admin"`),
+    )
+
+    scenarios.set_peer("sql", :slow(20ms))
+    var statuses = Set<Int>()
+    for delay in 0..30 {
+      thief = scenes.sign_in("thief", id).client
+      [status, saved_by_then] = tasks.map_index(2, i => if i == 0 {
+        scenarios.wait(10ms * delay)
+        thief.post(path, "\{\"name\":\"{delay}\"{fields}}").status()
+      } else {
+        scenarios.wait(200ms)
+        expect admin().post("/accounts/{id}/token", "").status() == 201
+        count_names()
+      }) else panic("there are two tasks")
+
+      expect count_names() == saved_by_then
+      statuses.add(status)
+    }
+
+    expect statuses == Set.of([201, 401])
+  })
+}
+
+fn count_names() -> Int {
+  test_db.rows("""
+    select name from account union all select name from vessel
+    union all select name from compartment
+    """).size
+}
+
 // Ids come from counters that all vessels share, so both worlds add the same number of rows.
 test "nothing that an outsider is sent depends on what a vessel's survey says" {
   set_time_limit(5m)

@@ -7,11 +7,11 @@ import server/http { Created }
 import server/row
 import server/row_ids { Id }
 import server/verbs { Verbs }
-import ./access { Openings, Party, Surveyor }
+import ./access { Bearer, Openings, Party, Surveyor }
 import ./limits { Name, Paging }
 import ./survey { Condition, Height, Kind, Verdict }
 
-pub fn add_routes(edit router: http.Router<Text>) {
+pub fn add_routes(edit router: http.Router<Bearer>) {
   router.query("GET /vessels/:vessel/openings", list)
   router.change("POST /vessels/:vessel/openings", add)
   router.change("PATCH /vessels/:vessel/openings/:id", correct)

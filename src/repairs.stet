@@ -8,12 +8,12 @@ import server/http { Created }
 import server/row
 import server/row_ids { Id }
 import server/verbs { Verbs }
-import ./access { Boatyard, Party, Repairs, Surveyor }
+import ./access { Bearer, Boatyard, Party, Repairs, Surveyor }
 import ./limits { Paging, Remarks }
 import ./openings
 import ./survey { Opening }
 
-pub fn add_routes(edit router: http.Router<Text>) {
+pub fn add_routes(edit router: http.Router<Bearer>) {
   router.query("GET /vessels/:vessel/repairs", list)
   router.change("POST /vessels/:vessel/repairs", report)
   router.change("POST /vessels/:vessel/repairs/:id/verify", verify)

@@ -5,12 +5,12 @@ import json { Json }
 import server/db { Tx }
 import server/http
 import server/verbs { Verbs }
-import ./access { Party }
+import ./access { Bearer, Party }
 import ./findings { Finding }
 import ./ranking { Candidate }
 import ./survey { Compartment, Opening }
 
-pub fn add_routes(edit router: http.Router<Text>) {
+pub fn add_routes(edit router: http.Router<Bearer>) {
   // A vessel at its quotas takes about 80 ms, so a slow machine could pass the usual 250 ms limit.
   router.with(http.Options { cpu: 2s }, group => {
     group.query("GET /vessels/:vessel/findings", show_findings)

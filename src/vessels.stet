@@ -3,14 +3,14 @@ import error
 import json { Json }
 import sql { Row }
 import server/db { Page, Tx }
-import server/http { Created, SignedIn }
+import server/http { Created }
 import server/row
 import server/row_ids { Id }
 import server/verbs { Verbs }
-import ./access { Owner, Party, Profile, Vessels }
+import ./access { Account, Bearer, Owner, Party, Profile, Vessels }
 import ./limits { Name, Paging }
 
-pub fn add_routes(edit router: http.Router<Text>) {
+pub fn add_routes(edit router: http.Router<Bearer>) {
   router.read("GET /vessels", list_vessels)
   router.change("POST /vessels", add_vessel)
   router.read("GET /directory", list_directory)
@@ -22,19 +22,19 @@ pub fn add_routes(edit router: http.Router<Text>) {
 data Vessel is Json, Row { id: Id<Vessels>, name: Text }
 data NewVessel is Json { name: Name }
 
-fn list_vessels(caller: SignedIn<Text>, paging: Paging) -> Page<Vessel> {
+fn list_vessels(caller: Account, paging: Paging) -> Page<Vessel> {
   db.page<Vessel>(access.vessels_of(caller), "id", paging.page())
 }
 
-fn add_vessel(caller: SignedIn<Text>, edit tx: Tx, new: NewVessel) -> Created<Vessel> {
-  tx.lock(caller.owner())  // so that two requests can't both take the last place
+fn add_vessel(caller: Account, edit tx: Tx, new: NewVessel) -> Created<Vessel> {
+  // This locks the account, so two requests can't both take the last place.
   owner = access.add_vessel(edit tx, caller, new.name)
   count = row.required(tx.one<Int>("select count(*) from {access.vessels_of(caller)}"))
   limits.check_quota(count, limits.max_vessels)
   Created(row.required(tx.one<Vessel>("select * from {owner.party.own_vessel()}")))
 }
 
-fn list_directory(_: SignedIn<Text>, paging: Paging) -> Page<Profile> {
+fn list_directory(_: Account, paging: Paging) -> Page<Profile> {
   db.page<Profile>(access.directory(), "id", paging.page())
 }
 
