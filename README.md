@@ -91,15 +91,19 @@ whenever it returns:
   threats that are gone, and the total rise in the rest. No repair lowers a flood height.
 - No repair ranks below one that gains less. Ties go to the lower opening, then the earlier record.
 
-**Proved of every route:** the function that sets an opening's condition is only called for an
-inspection of that opening, or in the transaction that verifies a repair of it. Apart from
-recording, correcting and removing an opening, nothing else uses the surveyor's right to write one.
-So reporting or rejecting a repair can't, for a door or a hole.
+**Proved of the routes:**
+- The function that sets an opening's condition is only called by an inspection of that opening,
+  with what the surveyor found, or in the transaction that verifies a repair of it.
+- Apart from recording, correcting and removing an opening, nothing else uses the surveyor's right
+  to write one. So reporting or rejecting a repair doesn't, for a door or a hole.
+- The record that a correction saves has the condition that it read.
+- The findings and the ranking don't use a party's right to read repairs.
 
 **Where the proofs stop.** The first two begin once the survey has been read, and end before the
 reply is written. They don't rule out a panic or a time limit, which gets a 500 and no answer. The
-third knows which functions are called, but not what their SQL does, and wouldn't cover a new way to
-write openings that was added to src/access.stet.
+third knows which functions are called, but not what their SQL does, or which path leads to which
+handler. It lists the functions in src/access.stet that may write one vessel's rows, but trusts each
+to name the right table, and wouldn't cover a new one that reached every vessel's rows.
 
 **Checked as it runs:**
 - By the database, at each commit: a hole only becomes watertight in the transaction that verifies a
@@ -111,7 +115,7 @@ write openings that was added to src/access.stet.
 - Reading the survey, what each statement saves, and writing the replies. The server is compared
   with a plain model after each step of drawn runs of recording, inspecting, correcting, removing
   and repairing, on a vessel of four compartments.
-- That correcting an opening leaves its condition alone, and that valid requests are accepted.
+- That a new door is saved as uninspected, and that valid requests are accepted.
 - Races between surveyors, and a crash during a verification.
 - Who may see and change what, on every route, and that no reply to an outsider depends on what a
   survey says. That leaves out how long a reply takes, and the gaps between ids (see NOTES.md).

@@ -9,6 +9,7 @@ import system
 import server/config
 import server/db { Db }
 import server/http
+import server/tables
 import ./access { Bearer, Role }
 import ./accounts
 import ./database
@@ -29,12 +30,25 @@ claim before openings.set_condition(_, _, id, condition) inside db.change {
     }
 }
 
-// Only these get the openings to write, so reporting or rejecting a repair can't touch one.
+// Only these two handlers set it.
+claim never uses openings.set_condition except [openings.inspect, repairs.verify]
+
+// Only these get the openings to write.
 claim never uses access.Surveyor.openings except [
   openings.add,
   openings.correct,
   openings.remove,
   openings.set_condition,
+]
+
+// A new way to write a vessel's rows would get around those rules, so it has to be listed here.
+claim never uses tables.OfTenant.writable except [
+  access.add_vessel,
+  access.Owner.parties,
+  access.Surveyor.compartments,
+  access.Surveyor.openings,
+  access.Surveyor.repairs,
+  access.Boatyard.add_repair,
 ]
 
 fn add_routes(edit router: http.Router<Bearer>) {

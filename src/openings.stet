@@ -70,6 +70,11 @@ fn add(surveyor: Surveyor, edit tx: Tx, new: NewOpening) -> Created<Recorded> {
 data Correction is Json { name: Name, height_mm: Height }
 
 fn correct(surveyor: Surveyor, edit tx: Tx, id: Int, patch: http.Patch<Correction>) -> Recorded {
+  // A correction leaves the condition alone.
+  claim before Tx.save<Openings, sql.OneOwner, Recorded>(_, _, was, now) {
+    now.condition == was.condition
+  }
+
   before = error.found(tx.find<Recorded>(surveyor.openings(), id))
   correction = patch.applied_to(Correction { name: before.name, height_mm: before.height_mm })
   after = Recorded { ..copy before, name: correction.name, height_mm: correction.height_mm }
@@ -86,6 +91,13 @@ fn remove(surveyor: Surveyor, edit tx: Tx, id: Int) {
 data Inspection is Json { found: Verdict }
 
 fn inspect(surveyor: Surveyor, edit tx: Tx, id: Int, inspection: Inspection) -> Recorded {
+  // What's saved is what the surveyor found, and a leak that they report is never dropped.
+  claim before set_condition(_, _, opening, saved) {
+    opening == id and (saved is :watertight) == (inspection.found is :watertight)
+  }
+
+  claim if succeeds { set_condition returned _ }
+
   condition = condition_found(edit tx, surveyor, id, inspection.found)
   set_condition(edit tx, surveyor, id, condition)
   row.required(tx.find<Recorded>(surveyor.party.openings(), id))

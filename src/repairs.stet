@@ -69,6 +69,9 @@ fn report(yard: Boatyard, edit tx: Tx, new: Report) -> Created<Repair> {
 }
 
 fn verify(surveyor: Surveyor, edit tx: Tx, id: Int) -> Repair {
+  // Only the repair that the surveyor named is verified.
+  claim before decide(_, _, decided, _, _) { decided == id }
+
   repair = decide(edit tx, surveyor, id, :verified, none)
   openings.set_condition(edit tx, surveyor, repair.opening_id, :watertight)
   repair
@@ -77,6 +80,10 @@ fn verify(surveyor: Surveyor, edit tx: Tx, id: Int) -> Repair {
 data Rejection is Json { because: Remarks }
 
 fn reject(surveyor: Surveyor, edit tx: Tx, id: Int, rejection: Rejection) -> Repair {
+  // A rejection neither verifies the repair nor touches an opening.
+  claim before decide(_, _, _, status, _) { status is :rejected }
+  claim never uses Surveyor.openings
+
   decide(edit tx, surveyor, id, :rejected, rejection.because)
 }
 

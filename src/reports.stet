@@ -43,6 +43,9 @@ data FindingsQuery is http.Query { leak: Int }
 data Findings is Json { leak: Int, compartments: List<Finding> }
 
 fn show_findings(party: Party, edit tx: Tx, query: FindingsQuery) -> Findings {
+  // A repair only counts through its opening's condition.
+  claim never uses Party.repairs
+
   vessel = load_survey(edit tx, party)
   vessel.check_leak(query.leak)
   Findings {
@@ -59,6 +62,9 @@ data Ranking { leak: Int?, repairs: List<Candidate> }
 Ranking is Json { writes_null = true }
 
 fn show_ranking(party: Party, edit tx: Tx, query: RankingQuery) -> Ranking {
+  // A repair only counts through its opening's condition.
+  claim never uses Party.repairs
+
   vessel = load_survey(edit tx, party)
   if query.leak is some(leak) { vessel.check_leak(leak) }
   Ranking {
