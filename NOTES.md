@@ -11,6 +11,15 @@
 - **May owners tell how busy other vessels are?** Ids come from counters that all vessels share. So
   a gap in mine shows how many compartments, openings or repairs were added elsewhere, though not
   to which vessel, or what they say. Hiding that would take random ids, which would change the API.
+- **Are "Hold", "hold" and "Hold " one compartment?** Today names are compared byte for byte, so
+  they're three, and a macron that's typed in two ways makes two. If surveyors split one room's
+  openings between such twins, a path through it is missed. Refusing them would need a decision on
+  any twins that are already stored.
+- **Should one account's use be limited?** Today nothing limits its rate of requests, or how many
+  repairs a vessel has. A yard and a surveyor together can add about 470 rejected repairs a second.
+  The largest findings are 34 MB, so a party who asks for them and doesn't read them can hold a
+  quarter of the server's memory. Others were still served when that was tried, and an admin issues
+  every account. A limit would need the size of the busiest honest customer.
 
 ## Rules that must always hold
 1. A compartment never floods lower than I'm told, and one that's called dry can't be reached at all.
@@ -19,7 +28,7 @@
 4. A repair changes my findings only after a surveyor has verified it.
 5. A repair gains what the ranking says it does, and none ranks below one that gains less.
 6. Only my vessel's owner and the people they've engaged see it, and only its surveyors change the survey.
-7. My account has one token at a time, and once it's replaced, nothing more is saved under the old one.
+7. My account has one token at a time. Once it's replaced, nothing more is saved under the old one.
 
 ## Other rules
 - Water passes both ways through an opening, at its height exactly. The sea isn't a compartment, and
@@ -45,3 +54,4 @@
 - Heights are within 1,000,000 mm of the baseline, above or below. Names have up to 200 characters,
   and a repair's texts up to 4,000. An owner has up to 1,000 vessels, and a vessel up to 1,000
   compartments and 10,000 openings. One more gets 409.
+- `/healthz` says that the server is up. It stays 200 while the database is down and others get 503.

@@ -109,6 +109,8 @@ to name the right table, and wouldn't cover a new one that reached every vessel'
 - By the database, at each commit: a hole only becomes watertight in the transaction that verifies a
   repair of it, so an old repair can't close it again. Verifying a repair leaves its opening
   watertight. Only a surveyor's account can be named as deciding a repair, and a decision is final.
+- By the database: no token is stored for the first admin.
+- On each signed-in request: its token is still the account's once the body has arrived.
 - By the ranking, on each call: the compartments and openings come in order of id, with no repeats.
 
 **Only tested:**
@@ -119,4 +121,6 @@ to name the right table, and wouldn't cover a new one that reached every vessel'
 - Races between surveyors, and a crash during a verification.
 - Who may see and change what, on every route, and that no reply to an outsider depends on what a
   survey says. That leaves out how long a reply takes, and the gaps between ids (see NOTES.md).
+- That each account has one working token, that no route serves one that was replaced while the
+  request was on its way, and that nothing is saved under it afterward.
 - The largest vessel, whose findings and ranking each take about 0.1 s.
