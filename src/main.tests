@@ -7,7 +7,7 @@ import server/scenarios { anonymous }
 import server/test_db
 import server/two_worlds
 import ./played { Turn }
-import ./scenes { Person, Ship, add_person, add_ship, admin }
+import ./scenes { Person, Ship, add_person, add_ship, admin, race }
 
 with scenarios
 with Keys, KeyChecks = scenes.server_keys()
@@ -150,6 +150,26 @@ test "a surveyor records, corrects and removes compartments" {
   })
 }
 
+fn fill_with_999_compartments() {
+  expect is_accepted([
+    "insert into compartment (vessel_id, name) select 1, 'Tank ' || generate_series(1, 999)",
+  ])
+}
+
+test "of two surveyors who record a vessel's last compartment at once, one is refused" {
+  with_server(() => {
+    ship = add_ship("Tui")
+    other = ship.with_another_surveyor()
+    fill_with_999_compartments()
+    outcomes = race(
+      () => ship.record_compartment("Port tank"),
+      () => other.record_compartment("Starboard tank"),
+    )
+    expect outcomes.sorted() == ["201", "409 over_quota"]
+    expect test_db.rows("select id from compartment").size == 1_000
+  })
+}
+
 // ## Openings
 
 test "an opening joins two of its vessel's compartments, at a whole number of millimeters" {
@@ -192,15 +212,12 @@ test "an opening and the removal of its compartment can't both succeed" {
   with_server(() => {
     ship = add_ship("Tui")
     (hold, engine) = (ship.add_compartment("Hold"), ship.add_compartment("Engine room"))
-    statuses = tasks.map_index(2, i => {
-      if i == 0 {
-        return ship.record_opening("hole", hold, engine, 90).status()
-      }
-
-      ship.surveyor.client.delete("{ship.url}/compartments/{hold}").status()
-    })
-
-    expect statuses == [201, 409] or statuses == [400, 204]
+    other = ship.with_another_surveyor()
+    outcomes = race(
+      () => ship.record_opening("hole", hold, engine, 90),
+      () => other.remove_compartment(hold),
+    )
+    expect outcomes == ["201", "409 has_openings"] or outcomes == ["400 bad_compartments", "204"]
   })
 }
 
@@ -347,15 +364,10 @@ test "an opening can be removed with its repairs, unless one was verified" {
 test "when a repair is verified and rejected at once, one wins and the findings follow it" {
   with_server(() => {
     HoledShip { ship, hold, hole } = add_holed_ship()
-    (repair, verifier) = (ship.report_repair(hole).int_at("id"), each(0, 1))
-    statuses = tasks.map_index(2, i => if i == verifier {
-      ship.verify(repair).status()
-    } else {
-      ship.reject(repair).status()
-    })
-
-    expect statuses.sorted() == [200, 409]
-    expect engine_floods_at(ship, hold) == if statuses[verifier] == 200 { "null" } else { "400" }
+    (repair, other) = (ship.report_repair(hole).int_at("id"), ship.with_another_surveyor())
+    outcomes = race(() => ship.verify(repair), () => other.reject(repair))
+    expect outcomes.sorted() == ["200", "409 already_decided"]
+    expect engine_floods_at(ship, hold) == if outcomes[0] == "200" { "null" } else { "400" }
   })
 }
 
@@ -364,8 +376,7 @@ test "a repaired hole that's found open stays open, whatever another surveyor fi
   with_server(() => {
     HoledShip { ship, hold, hole } = add_holed_ship()
     expect ship.verify(ship.report_repair(hole).int_at("id")).status() == 200
-    other = Ship { ..copy ship, surveyor: add_person("kim", "surveyor") }
-    ship.engage(other.surveyor)
+    other = ship.with_another_surveyor()
 
     finder = each(0, 1)
     statuses = simulate(only: [], () => tasks.map_index(2, i => if i == finder {

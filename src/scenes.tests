@@ -2,6 +2,7 @@
 // network and clock.
 import json
 import keys { FakeKeys }
+import tasks
 import server/scenarios { Reply, TestClient, as_user }
 
 const admin_token: Str = "the admin's token for tests"
@@ -29,6 +30,31 @@ pub fn sign_in(name: Str, id: Int) -> Person {
   Person { id, client: with_token(name, token) }
 }
 
+// A reply's status, and the code of a refusal, as in "201" or "409 over_quota".
+pub fn outcome(reply: Reply) -> Text {
+  if reply.status() < 400 { "{reply.status()}" } else { "{reply.status()} {reply.text_at("code")}" }
+}
+
+// Sends two requests at once, and returns their outcomes. The database is slow, so unless they take
+// turns, both read before either commits. The test runs once for each of a few head starts.
+pub fn race(one: concurrent fn() -> Reply, other: concurrent fn() -> Reply) -> List<Text> {
+  // A request would miss the race if it alone had to open a connection, or prepare its statements.
+  // So begin with a pool of connections that are all open and all new.
+  scenarios.kill()
+  scenarios.start([])
+  scenarios.set_peer("sql", :slow(20ms))
+  _ = tasks.map_index(4, _ => admin().get("/accounts"))
+
+  delays = [30ms, each(0ms, 25ms, 35ms, 60ms)]
+  outcomes = tasks.map_index(2, i => {
+    scenarios.wait(delays[i])
+    outcome(if i == 0 { one() } else { other() })
+  })
+
+  scenarios.set_peer("sql", :ok)
+  outcomes
+}
+
 // A vessel, with one party in each role. `url` is the start of its routes' paths.
 pub data Ship { url: Text, owner: Person, surveyor: Person, yard: Person }
 
@@ -51,9 +77,25 @@ pub fn Ship.engage(self, person: Person) {
   expect @owner.client.put("{@url}/parties/{person.id}", "").status() == 204
 }
 
-pub fn Ship.add_compartment(self, name: Str, machinery: Str? = none) -> Int {
+// The same vessel, with a second surveyor doing the work. One account's writes take turns anyway,
+// so it takes two to test the vessel's lock.
+pub fn Ship.with_another_surveyor(self) -> Ship {
+  surveyor = add_person("kim", "surveyor")
+  @engage(surveyor)
+  Ship { ..copy self, surveyor }
+}
+
+pub fn Ship.record_compartment(self, name: Str, machinery: Str? = none) -> Reply {
   body = json.object().put("name", name).put("essential_machinery", machinery).finish()
-  @surveyor.client.post("{@url}/compartments", body).int_at("id")
+  @surveyor.client.post("{@url}/compartments", body)
+}
+
+pub fn Ship.add_compartment(self, name: Str, machinery: Str? = none) -> Int {
+  @record_compartment(name, machinery).int_at("id")
+}
+
+pub fn Ship.remove_compartment(self, id: Int) -> Reply {
+  @surveyor.client.delete("{@url}/compartments/{id}")
 }
 
 pub fn Ship.record_opening(self, kind: Str, a: Int, b: Int, height_mm: Int) -> Reply {
