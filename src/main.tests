@@ -7,7 +7,7 @@ import server/scenarios { anonymous }
 import server/test_db
 import server/two_worlds
 import ./played { Turn }
-import ./scenes { Person, Ship, add_person, add_ship, admin, race }
+import ./scenes { Person, Ship, add_person, add_ship, admin, expect_name_taken, outcome, race }
 
 with scenarios
 with Keys, KeyChecks = scenes.server_keys()
@@ -167,6 +167,140 @@ test "of two surveyors who record a vessel's last compartment at once, one is re
     )
     expect outcomes.sorted() == ["201", "409 over_quota"]
     expect test_db.rows("select id from compartment").size == 1_000
+  })
+}
+
+// ## Compartments' names
+
+test "a name is taken in its own vessel, whatever its case or the space at its ends" {
+  with_server(() => {
+    ship = add_ship("Tui")
+    hold = ship.add_compartment("Hold")
+    for name in ["Hold ", "Hold", "hold", "HOLD", " Hold"] {
+      expect_name_taken(ship.record_compartment(name), hold, "Hold")
+    }
+
+    expect ship.compartment_names() == ["Hold"]
+    expect add_ship("Kea").record_compartment("hold").status() == 201
+  })
+}
+
+test "a name is kept as typed, and taken with any white space between its words" {
+  with_server(() => {
+    ship = add_ship("Tui")
+    hold = ship.add_compartment(" Fish  hold")
+    expect ship.compartment_names() == [" Fish  hold"]
+    for name in ["Fish hold", "Fish\thold", "Fish\u{a0}hold"] {
+      expect_name_taken(ship.record_compartment(name), hold, " Fish  hold")
+    }
+
+    expect ship.record_compartment("Fishhold").status() == 201
+    expect ship.record_compartment("Fish hold 2").status() == 201
+  })
+}
+
+test "a name's accent counts, but not how it was typed" {
+  with_server(() => {
+    ship = add_ship("Tui")
+    galley = ship.add_compartment("W\u{101}hi kai")
+    for name in ["Wa\u{304}hi kai", "W\u{100}HI KAI"] {
+      expect_name_taken(ship.record_compartment(name), galley, "W\u{101}hi kai")
+    }
+
+    expect ship.record_compartment("Wahi kai").status() == 201
+  })
+}
+
+test "a compartment can take another spelling of its own name, but not of another's" {
+  with_server(() => {
+    ship = add_ship("Tui")
+    (hold, void) = (ship.add_compartment("Hold"), ship.add_compartment("Void"))
+    refused = ship.correct_compartment(void, `{"name":"hold ","essential_machinery":"Pump"}`)
+    expect_name_taken(refused, hold, "Hold")
+    expect ship.owner.client.get("{ship.url}/compartments").json_at("items.1")
+      == `{"id":2,"name":"Void","essential_machinery":null}`
+
+    expect ship.rename_compartment(hold, "HOLD").status() == 200
+    expect ship.compartment_names() == ["HOLD", "Void"]
+    expect ship.remove_compartment(hold).status() == 204
+    expect ship.rename_compartment(void, "hold ").status() == 200
+  })
+}
+
+test "of two surveyors who give compartments the same name at once, one is refused" {
+  with_server(() => {
+    ship = add_ship("Tui")
+    other = ship.with_another_surveyor()
+    if each("record", "rename") == "record" {
+      outcomes =
+        race(() => ship.record_compartment("Void"), () => other.record_compartment("void "))
+      expect outcomes.sorted() == ["201", "409 name_taken"]
+    } else {
+      (fore, aft) = (ship.add_compartment("Fore"), ship.add_compartment("Aft"))
+      outcomes = race(
+        () => ship.rename_compartment(fore, "Void"),
+        () => other.rename_compartment(aft, "void "),
+      )
+      expect outcomes.sorted() == ["200", "409 name_taken"]
+    }
+
+    expect ship.compartment_names().count(name => name == "Void" or name == "void ") == 1
+  })
+}
+
+const survey_with_twins: Sql = """
+  insert into account (name, role) values ('aroha', 'owner'), ('sam', 'surveyor'), ('yard', 'boatyard');
+  insert into vessel (name) values ('Tui');
+  insert into party values (1, 2), (1, 3), (1, 4);
+  insert into compartment (vessel_id, name, essential_machinery)
+    values (1, 'Forepeak', null), (1, 'Hold', null), (1, 'Engine room', 'Engine'), (1, 'Hold ', null);
+  insert into opening (vessel_id, name, kind, compartment_a, compartment_b, height_mm, condition)
+    values (1, 'Fore', 'hole', 1, 2, 200, 'open'), (1, 'Aft', 'hole', 4, 3, 300, 'open')
+  """
+
+// Starts the server on a database from when "Hold" and "Hold " could both be recorded.
+fn with_stored_twins(scene: fn(Ship)) {
+  test_db.run(main, database.Migrations.steps[..14], inserts: [survey_with_twins], () => {
+    scene(Ship {
+      url: "/vessels/1",
+      owner: scenes.sign_in("aroha", 2),
+      surveyor: scenes.sign_in("sam", 3),
+      yard: scenes.sign_in("yard", 4),
+    })
+  })
+}
+
+test "stored twins keep their names, findings and ranking" {
+  with_stored_twins(ship => {
+    expect ship.compartment_names() == ["Forepeak", "Hold", "Engine room", "Hold "]
+    expect ship.findings(1).json_at("compartments")
+      == [
+        `[{"compartment_id":2,"name":"Hold","essential_machinery":null,`,
+        `"flood_height_mm":200,"path":null},`,
+        `{"compartment_id":3,"name":"Engine room","essential_machinery":"Engine",`,
+        `"flood_height_mm":null,"path":null},`,
+        `{"compartment_id":4,"name":"Hold ","essential_machinery":null,`,
+        `"flood_height_mm":null,"path":null}]`,
+      ].join("")
+    expect ship.owner.client.get("{ship.url}/ranking").json_at("repairs")
+      == [
+        `[{"opening_id":2,"name":"Aft","height_mm":300,"gain":{"threats_removed":1,"rise_mm":0}},`,
+        `{"opening_id":1,"name":"Fore","height_mm":200,"gain":{"threats_removed":0,"rise_mm":0}}]`,
+      ].join("")
+  })
+}
+
+test "a stored twin can be corrected, but any new name has to be free" {
+  with_stored_twins(ship => {
+    (hold, twin) = (2, 4)
+    body = each(`{"essential_machinery":"Pump"}`, `{"name":"Hold ","essential_machinery":"Pump"}`)
+    expect ship.correct_compartment(twin, body).text_at("essential_machinery") == "Pump"
+
+    expect_name_taken(ship.record_compartment("hold"), hold, "Hold")
+    expect_name_taken(ship.rename_compartment(twin, "HOLD"), hold, "Hold")
+    expect_name_taken(ship.rename_compartment(hold, "HOLD"), twin, "Hold ")
+    expect ship.rename_compartment(twin, "Aft hold").status() == 200
+    expect_name_taken(ship.record_compartment("hold"), hold, "Hold")
   })
 }
 

@@ -1,6 +1,6 @@
 // What the server's tests share. They run the real server beside an empty database, on a simulated
 // network and clock.
-import json
+import json { Json }
 import keys { FakeKeys }
 import tasks
 import server/scenarios { Reply, TestClient, as_user }
@@ -33,6 +33,11 @@ pub fn sign_in(name: Str, id: Int) -> Person {
 // A reply's status, and the code of a refusal, as in "201" or "409 over_quota".
 pub fn outcome(reply: Reply) -> Text {
   if reply.status() < 400 { "{reply.status()}" } else { "{reply.status()} {reply.text_at("code")}" }
+}
+
+pub fn expect_name_taken(reply: Reply, by: Int, name: Str) {
+  expect outcome(reply) == "409 name_taken"
+  expect reply.text_at("error") == "compartment {by} is already named \"{name}\""
 }
 
 // Sends two requests at once, and returns their outcomes. The database is slow, so unless they take
@@ -94,8 +99,23 @@ pub fn Ship.add_compartment(self, name: Str, machinery: Str? = none) -> Int {
   @record_compartment(name, machinery).int_at("id")
 }
 
+pub fn Ship.correct_compartment(self, id: Int, body: Str) -> Reply {
+  @surveyor.client.patch("{@url}/compartments/{id}", body)
+}
+
+pub fn Ship.rename_compartment(self, id: Int, name: Str) -> Reply {
+  @correct_compartment(id, json.object().put("name", name).finish())
+}
+
 pub fn Ship.remove_compartment(self, id: Int) -> Reply {
   @surveyor.client.delete("{@url}/compartments/{id}")
+}
+
+data Named is Json { name: Text }
+
+pub fn Ship.compartment_names(self) -> List<Text> {
+  listed = @owner.client.get("{@url}/compartments").json_at("items")
+  json.decode<List<Named>>(listed).map(it => it.name)
 }
 
 pub fn Ship.record_opening(self, kind: Str, a: Int, b: Int, height_mm: Int) -> Reply {
