@@ -6,6 +6,7 @@ import server/request_search
 import server/scenarios { anonymous }
 import server/test_db
 import server/two_worlds
+import ./naming
 import ./played { Turn }
 import ./scenes { Person, Ship, add_person, add_ship, admin, expect_name_taken, outcome, race }
 
@@ -301,6 +302,19 @@ test "a stored twin can be corrected, but any new name has to be free" {
     expect_name_taken(ship.rename_compartment(hold, "HOLD"), twin, "Hold ")
     expect ship.rename_compartment(twin, "Aft hold").status() == 200
     expect_name_taken(ship.record_compartment("hold"), hold, "Hold")
+  })
+}
+
+type NamingSteps = List<naming.Step> where 12 <= it.size <= 30
+
+test "in any run of work, a name is refused exactly if it's another room's" (steps: NamingSteps) {
+  set_time_limit(5m)
+  with_server(() => {
+    ship = add_ship("Tui")
+    expect is_accepted([
+      "insert into compartment (vessel_id, name) values (1, 'Hold'), (1, 'Hold ')",
+    ])
+    naming.play(ship, steps)
   })
 }
 
