@@ -11,10 +11,6 @@
 - **May owners tell how busy other vessels are?** Ids come from counters that all vessels share. So
   a gap in mine shows how many compartments, openings or repairs were added elsewhere, though not
   to which vessel, or what they say. Hiding that would take random ids, which would change the API.
-- **Are "Hold", "hold" and "Hold " one compartment?** Today names are compared byte for byte, so
-  they're three, and a macron that's typed in two ways makes two. If surveyors split one room's
-  openings between such twins, a path through it is missed. Refusing them would need a decision on
-  any twins that are already stored.
 - **Should one account's use be limited?** Today nothing limits its rate of requests, or how many
   repairs a vessel has. A yard and a surveyor together can add about 470 rejected repairs a second.
   The largest findings are 34 MB, so a party who asks for them and doesn't read them can hold a
@@ -29,6 +25,10 @@
 5. A repair gains what the ranking says it does, and none ranks below one that gains less.
 6. Only my vessel's owner and the people they've engaged see it, and only its surveyors change the survey.
 7. My account has one token at a time. Once it's replaced, nothing more is saved under the old one.
+8. No request gives a compartment the same name as another in its vessel, even when two surveyors
+   work at once.
+9. Every survey that's already stored still opens, with the same findings and ranking.
+10. Writes to one vessel take turns, whoever sends them.
 
 ## Other rules
 - Water passes both ways through an opening, at its height exactly. The sea isn't a compartment, and
@@ -43,7 +43,11 @@
 - A repair can only be reported for an opening that lets water through, and one at a time.
 - An opening's kind and compartments can't be corrected, so remove it and record it again. Its
   repairs are removed with it, and if one was verified it can't be removed.
-- A compartment's name is unique in its vessel, and it can't be removed while it has openings.
+- A compartment can't be removed while it has openings.
+- If stored twins both have a name that's refused, the reply gives the earlier one. A taken name
+  gets `name_taken` even if the vessel is also full.
+- Case follows Unicode's default rules, in every language. So "Straße", "STRASSE" and "Strasse" are
+  one name, and Turkish "Işık" and "IŞIK" are two. A zero-width space isn't white space.
 - If paths tie, one of them is shown, and always the same one for the same survey.
 - Repairs that gain the same rank by the lower opening, and then by the earlier record. If two ways
   in are equally low, sealing either alone gains nothing.

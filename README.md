@@ -67,6 +67,22 @@ The rest are under `/vessels/:vessel`. A *party* is its owner, or anyone they've
 A list has up to 500 `items`. To get the rest, pass its `next` as `?after=`. A write that's sent
 again with the same `Idempotency-Key` header is only done once, apart from replacing a token.
 
+**A compartment's name** has to differ from the others in its vessel. Two names are the same if they
+differ only in:
+- upper and lower case
+- white space at either end
+- the length or kind of a run of white space inside them, such as a tab or a no-break space
+- whether an accented letter was typed as one character or two.
+
+Any other difference counts, including an accent. Recording or renaming a compartment to another's
+name gets 409 `name_taken`, with the other's id and name in the message, and nothing is saved. A
+compartment may take another spelling of its own name. Names are kept and shown as typed.
+
+One room under two different names, such as "Hold" and "Fish hold", can't be noticed. If its openings
+are split between them, the findings miss the paths through it. The same goes for twins that are
+already stored, such as "Hold" and "Hold ". They stay as two compartments, and can be corrected, but
+any new name has to obey the rule.
+
 **Findings** list every other compartment, the first to flood first. Its `flood_height_mm` is null
 if it stays dry. One that holds essential machinery also has the `path` that the water takes.
 
@@ -118,7 +134,11 @@ to name the right table, and wouldn't cover a new one that reached every vessel'
   with a plain model after each step of drawn runs of recording, inspecting, correcting, removing
   and repairing, on a vessel of four compartments.
 - That a new door is saved as uninspected, and that valid requests are accepted.
-- Races between surveyors, and a crash during a verification.
+- Which names count as the same, in drawn runs of recording, renaming and removing compartments, and
+  that stored twins keep their findings and ranking.
+- That writes to a vessel take turns, by races between two surveyors: for a name, for the last
+  compartment, over an opening's compartment, and over a repair or an inspection.
+- A crash during a verification.
 - Who may see and change what, on every route, and that no reply to an outsider depends on what a
   survey says. That leaves out how long a reply takes, and the gaps between ids (see NOTES.md).
 - That each account has one working token, that no route serves one that was replaced while the

@@ -2,6 +2,7 @@
 import error
 import json { Json }
 import sql { Row }
+import unicode
 import server/db { Page, Tx }
 import server/http { Created }
 import server/row
@@ -12,8 +13,11 @@ import ./limits { Name, Paging }
 
 pub fn add_routes(edit router: http.Router<Bearer>) {
   router.query("GET /vessels/:vessel/compartments", list)
-  router.change("POST /vessels/:vessel/compartments", add)
-  router.change("PATCH /vessels/:vessel/compartments/:id", correct)
+  router.with_errors(quote_taken_name, group => {
+    group.change("POST /vessels/:vessel/compartments", add)
+    group.change("PATCH /vessels/:vessel/compartments/:id", correct)
+  })
+
   router.change("DELETE /vessels/:vessel/compartments/:id", remove)
 }
 
@@ -26,8 +30,8 @@ fn list(party: Party, edit tx: Tx, paging: Paging) -> Page<Recorded> {
   tx.page<Recorded>(party.compartments(), "id", paging.page())
 }
 
-// A name that's taken gets 409, from the unique key.
 fn add(surveyor: Surveyor, edit tx: Tx, new: Details) -> Created<Recorded> {
+  check_name_is_free(edit tx, surveyor, new.name, none)
   count = row.required(tx.one<Int>("select count(*) from {surveyor.compartments()}"))
   limits.check_quota(count + 1, limits.max_compartments)
   Created(row.required(tx.execute_one<Recorded>("""
@@ -40,6 +44,10 @@ fn correct(surveyor: Surveyor, edit tx: Tx, id: Int, patch: http.Patch<Details>)
   before = error.found(tx.find<Recorded>(surveyor.compartments(), id))
   details =
     patch.applied_to(Details { name: before.name, essential_machinery: before.essential_machinery })
+
+  // A stored twin may keep its name.
+  if details.name != before.name { check_name_is_free(edit tx, surveyor, details.name, id) }
+
   after = Recorded {
     id: before.id,
     name: details.name,
@@ -59,4 +67,39 @@ fn remove(surveyor: Surveyor, edit tx: Tx, id: Int) {
   }
 
   tx.must_change("delete from {surveyor.compartments()} where id = {id}")
+}
+
+// ## Names
+
+// Two names are the same if their keys are. The library's key ignores case and how an accent was
+// typed, but not the white space between words.
+fn name_key(name: Str) -> Text { unicode.name_key(unicode.words(name).join(" ")) }
+
+data Named is Row { id: Int, name: Text }
+
+// One room that's recorded twice would hide the paths through it. A unique index can't keep this
+// rule, since twins from before it are still stored. The vessel's lock keeps the name free until
+// the commit.
+fn check_name_is_free(edit tx: Tx, surveyor: Surveyor, name: Str, own_id: Int?) {
+  key = name_key(name)
+  named = tx.all<Named>("select id, name from {surveyor.party.compartments()} order by id")
+  other = named.first_where(it => it.id != own_id and name_key(it.name) == key) else return
+  fail error.with_sentence(
+    error.conflict("another compartment has that name", code: "name_taken"),
+    `compartment {id} is already named "{name}"`,
+    [("id", "{other.id}"), ("name", other.name)],
+  )
+}
+
+data Refusal is Json { error: Text, code: Text }
+
+// An error's own message is logged, so it can't quote a name. This sends its sentence instead.
+fn quote_taken_name(_: http.Request, e: error.Error) -> http.Response {
+  if e.client_code() != "name_taken" { fail e }
+
+  // The name is filled in last, since it could look like a placeholder.
+  (sentence, values) = e.sentence() else panic("check_name_is_free gives a sentence")
+  var message = sentence
+  for (placeholder, value) in values { message = message.replace("\{{placeholder}}", value) }
+  http.json(e.status, json.encode(Refusal { error: message, code: e.client_code() }))
 }

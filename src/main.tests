@@ -157,6 +157,15 @@ fn fill_with_999_compartments() {
   ])
 }
 
+test "a full vessel still says that a name is taken" {
+  with_server(() => {
+    ship = add_ship("Tui")
+    fill_with_999_compartments()
+    last = ship.add_compartment("Hold")
+    expect_name_taken(ship.record_compartment("hold"), last, "Hold")
+  })
+}
+
 test "of two surveyors who record a vessel's last compartment at once, one is refused" {
   with_server(() => {
     ship = add_ship("Tui")
@@ -209,6 +218,16 @@ test "a name's accent counts, but not how it was typed" {
     }
 
     expect ship.record_compartment("Wahi kai").status() == 201
+  })
+}
+
+test "a refusal quotes the other name as it was typed, and keeps it out of the log" {
+  with_server(() => {
+    ship = add_ship("Tui")
+    name = each(`Hold "{id}" \ {name}`, "Hold\n\u{1b}\u{202e}", "Hold" + "\u{1f6a2}".repeat(196))
+    (hold, since) = (ship.add_compartment(name), scenarios.checkpoint())
+    expect_name_taken(ship.record_compartment(name), hold, name)
+    expect not since.was_logged("Hold")
   })
 }
 

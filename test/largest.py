@@ -66,6 +66,12 @@ def check_largest_vessel():
     ids = [add_compartment(number) for number in range(COMPARTMENTS)]
     add_compartment(COMPARTMENTS, status=409)
 
+    # Each of these is compared with every other compartment's name.
+    last = str(COMPARTMENTS - 1).ljust(200, "⚓")
+    refusal = call(surveyor, "PATCH", f"{url}/compartments/{ids[0]}", {"name": last}, 409)
+    assert refusal["error"] == f'compartment {ids[-1]} is already named "{last}"'
+    call(surveyor, "PATCH", f"{url}/compartments/{ids[0]}", {"name": "⚓" * 200})
+
     # The bulkhead after compartment n has a hole at n mm. All the others are at 5,000 mm, and the
     # first of them joins the vessel's two ends, so there's a way around every low hole.
     chain = [add_hole(n, n + 1, n) for n in range(COMPARTMENTS - 1)]
