@@ -31,6 +31,9 @@ fn list(party: Party, edit tx: Tx, paging: Paging) -> Page<Recorded> {
 }
 
 fn add(surveyor: Surveyor, edit tx: Tx, new: Details) -> Created<Recorded> {
+  // A compartment is only recorded if its name was checked against all the others.
+  claim if succeeds { check_name_is_free(name: new.name, own_id: none) returned _ }
+
   check_name_is_free(edit tx, surveyor, new.name, none)
   count = row.required(tx.one<Int>("select count(*) from {surveyor.compartments()}"))
   limits.check_quota(count + 1, limits.max_compartments)
@@ -41,6 +44,11 @@ fn add(surveyor: Surveyor, edit tx: Tx, new: Details) -> Created<Recorded> {
 }
 
 fn correct(surveyor: Surveyor, edit tx: Tx, id: Int, patch: http.Patch<Details>) -> Recorded {
+  // The name that's saved is exactly the one that was read, or was checked against the others.
+  claim before Tx.save<Compartments, sql.OneOwner, Recorded>(_, _, was, now) {
+    now.name == was.name or check_name_is_free(name: now.name, own_id: id) returned _
+  }
+
   before = error.found(tx.find<Recorded>(surveyor.compartments(), id))
   details =
     patch.applied_to(Details { name: before.name, essential_machinery: before.essential_machinery })

@@ -41,6 +41,13 @@ claim never uses access.Surveyor.openings except [
   openings.set_condition,
 ]
 
+// Only these get the compartments to write, so no other route can skip the check of a name.
+claim never uses access.Surveyor.compartments except [
+  compartments.add,
+  compartments.correct,
+  compartments.remove,
+]
+
 // A new way to write a vessel's rows would get around those rules, so it has to be listed here.
 claim never uses tables.OfTenant.writable except [
   access.add_vessel,

@@ -47,7 +47,8 @@ data NewOpening is Json {
 
 fn add(surveyor: Surveyor, edit tx: Tx, new: NewOpening) -> Created<Recorded> {
   ends = tx.all<Int>("""
-    select id from {surveyor.compartments()} where id in ({new.compartment_a}, {new.compartment_b})
+    select id from {surveyor.party.compartments()}
+    where id in ({new.compartment_a}, {new.compartment_b})
     """)
   if ends.size != 2 {
     fail error.bad_request(
