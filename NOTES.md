@@ -1,21 +1,7 @@
 # Notes
 
 ## Open questions
-- **What is "protection gained"?** SPEC.md doesn't say. Today, cutting machinery off from a leak
-  altogether beats any rise in its flood height, and all machinery counts alike. So a repair that
-  cuts off a pump at 9,000 mm ranks above one that lifts the engine room from 200 mm to 8,000 mm.
-  Both figures are in the reply. If water can never get as high as 9,000 mm, that order is wrong, and
-  the service would need each vessel's depth.
-- **Can a repair be partial?** Today a verified repair seals its opening. If a yard only raises a
-  sill, the surveyor rejects the repair and corrects the opening's height.
-- **May owners tell how busy other vessels are?** Ids come from counters that all vessels share. So
-  a gap in mine shows how many compartments, openings or repairs were added elsewhere, though not
-  to which vessel, or what they say. Hiding that would take random ids, which would change the API.
-- **Should one account's use be limited?** Today nothing limits its rate of requests, or how many
-  repairs a vessel has. A yard and a surveyor together can add about 470 rejected repairs a second.
-  The largest findings are 34 MB, so a party who asks for them and doesn't read them can hold a
-  quarter of the server's memory. Others were still served when that was tried, and an admin issues
-  every account. A limit would need the size of the busiest honest customer.
+None.
 
 ## Rules that must always hold
 1. A compartment never floods lower than I'm told, and one that's called dry can't be reached at all.

@@ -91,6 +91,18 @@ A *threat* is a leak in one compartment that can reach essential machinery in an
 by `threats_removed`, and then by `rise_mm`, the total rise in the remaining threats' flood heights.
 Without `leak`, it counts a leak in each compartment.
 
+## Limits
+- **The ranking takes no account of how high water can really get,** and all machinery counts alike.
+  So a repair that cuts off a pump at 9,000 mm ranks above one that lifts the engine room from 200 mm
+  to 8,000 mm. Both figures are in the reply.
+- **No repair is partial.** A verified repair seals its opening. If a yard only raises a sill, the
+  surveyor rejects the repair and corrects the opening's height.
+- **Ids have gaps,** since they come from counters that all vessels share. A gap shows how many
+  compartments, openings or repairs were added elsewhere, but not to which vessel, or what they say.
+- **An account's rate of requests and a vessel's repairs are unlimited.** The largest findings are
+  34 MB, so a party who asks for them and doesn't read them can hold a quarter of the server's
+  memory. An admin issues every account, and can end its access by replacing its token.
+
 ## What's proved, and what isn't
 **Proved of the findings,** for any compartments and openings that the calculation is given,
 whenever it returns:
@@ -114,6 +126,9 @@ whenever it returns:
   to write one. So reporting or rejecting a repair doesn't, for a door or a hole.
 - The record that a correction saves has the condition that it read.
 - The findings and the ranking don't use a party's right to read repairs.
+- Recording a compartment only succeeds if its name has been through the check for a taken name. A
+  correction only saves a name that has too, or exactly the one that it read. Apart from removing a
+  compartment, nothing else uses the surveyor's right to write one. The check itself is only tested.
 
 **Where the proofs stop.** The first two begin once the survey has been read, and end before the
 reply is written. They don't rule out a panic or a time limit, which gets a 500 and no answer. The
@@ -140,7 +155,8 @@ to name the right table, and wouldn't cover a new one that reached every vessel'
   compartment, over an opening's compartment, and over a repair or an inspection.
 - A crash during a verification.
 - Who may see and change what, on every route, and that no reply to an outsider depends on what a
-  survey says. That leaves out how long a reply takes, and the gaps between ids (see NOTES.md).
+  survey says. That leaves out how long a reply takes, and the gaps between ids (see Limits).
 - That each account has one working token, that no route serves one that was replaced while the
   request was on its way, and that nothing is saved under it afterward.
-- The largest vessel, whose findings and ranking each take about 0.1 s.
+- The largest vessel, whose findings and ranking each take about 0.1 s. Checking a name against its
+  1,000 compartments takes about 10 ms, or 0.1 s if their names are built to be slow to compare.
