@@ -8,13 +8,18 @@ None.
 2. Every path that I'm shown is real, and its flood height is exactly its highest opening.
 3. A door that nobody has inspected counts as open.
 4. A repair changes my findings only after a surveyor has verified it.
-5. A repair gains what the ranking says it does, and none ranks below one that gains less.
-6. Only my vessel's owner and the people they've engaged see it, and only its surveyors change the survey.
+5. A repair gains what the ranking says it does, counting only the threats at or below any water
+   height, and none ranks below one that gains less.
+6. Only my vessel's owner and the people they've engaged see it, and only its surveyors change the
+   survey or the water height.
 7. My account has one token at a time. Once it's replaced, nothing more is saved under the old one.
 8. No request gives a compartment the same name as another in its vessel, even when two surveyors
    work at once.
 9. Every survey that's already stored still opens, with the same findings and ranking.
 10. Writes to one vessel take turns, whoever sends them.
+11. Once every opening in my plan is watertight, no leak that it covers reaches essential machinery
+    in another compartment at its water height.
+12. No other plan that would do so needs fewer repairs, or as many repairs and fewer jobs.
 
 ## Other rules
 - Water passes both ways through an opening, at its height exactly. The sea isn't a compartment, and
@@ -37,6 +42,11 @@ None.
 - If paths tie, one of them is shown, and always the same one for the same survey.
 - Repairs that gain the same rank by the lower opening, and then by the earlier record. If two ways
   in are equally low, sealing either alone gains nothing.
+- Only the latest water height is kept. Setting the same one again renews `set_by` and `set_at`.
+- Only the plan can try another water height. The findings and the ranking ignore `water_mm` in a
+  query.
+- A plan's bad `leak` gets its 400 or 404 even if there's also no water height.
+- A door that was found open is a `repair` in a plan, though an inspection can still close it.
 - An account has one role for good, and a vessel one owner. An admin sees no vessel, but can issue
   any account's token.
 - Someone who isn't a party to a vessel gets 404, and a party in the wrong role gets 403. What a
