@@ -264,6 +264,18 @@ pub fn Party.openings(self) -> sql.Rows<Openings> { Openings.readable(@vessel) }
 
 pub fn Surveyor.openings(self) -> sql.Writable<Openings> { Openings.writable(@party.vessel) }
 
+pub type WaterHeights {}
+
+WaterHeights is tables.OfTenant {
+  Tenant = Aboard
+  name = "water_height"
+  tenant_column = "vessel_id"
+}
+
+pub fn Party.water(self) -> sql.Rows<WaterHeights> { WaterHeights.readable(@vessel) }
+
+pub fn Surveyor.water(self) -> sql.Writable<WaterHeights> { WaterHeights.writable(@party.vessel) }
+
 // ## Repairs
 
 pub type Repairs {}

@@ -147,5 +147,16 @@ pub Migrations is db.Schema {
           check (id <> 1 or token_hash is null)
         """,
     ),
+    // A vessel with no water height has no row.
+    db.step(
+      "create_water_height",
+      """
+        create table water_height (
+          vessel_id bigint primary key references vessel,
+          height_mm integer not null check (height_mm between -1000000 and 1000000),
+          set_by bigint not null,
+          set_at timestamptz not null)
+        """,
+    ),
   ]
 }

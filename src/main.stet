@@ -18,6 +18,7 @@ import ./openings
 import ./reports
 import ./repairs
 import ./vessels
+import ./water
 
 // An opening's condition is only set to what an inspection of it allows, or as a repair of it is
 // verified. That holds for doors too, where the database can't tell the two apart.
@@ -48,12 +49,16 @@ claim never uses access.Surveyor.compartments except [
   compartments.remove,
 ]
 
+// Only these get the water height to write.
+claim never uses access.Surveyor.water except [water.set, water.clear]
+
 // A new way to write a vessel's rows would get around those rules, so it has to be listed here.
 claim never uses tables.OfTenant.writable except [
   access.add_vessel,
   access.Owner.parties,
   access.Surveyor.compartments,
   access.Surveyor.openings,
+  access.Surveyor.water,
   access.Surveyor.repairs,
   access.Boatyard.add_repair,
 ]
@@ -63,6 +68,7 @@ fn add_routes(edit router: http.Router<Bearer>) {
   vessels.add_routes(edit router)
   compartments.add_routes(edit router)
   openings.add_routes(edit router)
+  water.add_routes(edit router)
   reports.add_routes(edit router)
   repairs.add_routes(edit router)
   router.health("/healthz", () => true)

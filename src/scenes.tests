@@ -152,3 +152,11 @@ pub fn Ship.verify(self, repair: Int) -> Reply {
 pub fn Ship.reject(self, repair: Int) -> Reply {
   @surveyor.client.post("{@url}/repairs/{repair}/reject", `{"because":"It weeps"}`)
 }
+
+pub fn Ship.set_water(self, height_mm: Int) -> Reply {
+  @surveyor.client.put("{@url}/water", json.object().put("height_mm", height_mm).finish())
+}
+
+pub fn Ship.clear_water(self) -> Reply { @surveyor.client.delete("{@url}/water") }
+
+pub fn Ship.water(self) -> Reply { @owner.client.get("{@url}/water") }
