@@ -9,6 +9,7 @@ pub data Finding {
   name: Text,
   essential_machinery: Text?,
   flood_height_mm: Height?,  // none if it stays dry
+  floods: Bool?,             // none if there's no water height
   path: List<Step>?,         // only for essential machinery that the water reaches
 }
 
@@ -40,6 +41,12 @@ pub spec fn is_backed_by_a_path(openings: [Opening], leak: Int, finding: Finding
   finding.path is some(shown) and floods_at(openings, leak, shown, finding)
 }
 
+// It floods exactly if the water stands at its flood height, or above.
+pub spec fn says_if_it_floods(water_mm: Height?, finding: Finding) -> Bool {
+  water = water_mm else return finding.floods is none
+  finding.floods == some(finding.flood_height_mm is some(height) and height <= water)
+}
+
 pub spec fn is_about(finding: Finding, compartment: Compartment) -> Bool {
   finding.compartment_id == compartment.id
     and finding.name == compartment.name
@@ -58,9 +65,15 @@ pub spec fn may_precede(first: Finding, second: Finding) -> Bool {
 }
 
 // Returns a finding for each of the other compartments: the first to flood first, and the dry last.
-pub fn for_leak(compartments: [Compartment], openings: [Opening], leak: Int) -> List<Finding> {
+pub fn for_leak(
+  compartments: [Compartment],
+  openings: [Opening],
+  leak: Int,
+  water_mm: Height?,
+) -> List<Finding> {
   claim every finding in result { is_never_lower(openings, leak, finding) }
   claim every finding in result { is_backed_by_a_path(openings, leak, finding) }
+  claim every finding in result { says_if_it_floods(water_mm, finding) }
   claim every compartment in compartments {
     compartment.id == leak or any finding in result { is_about(finding, compartment) }
   }
@@ -89,7 +102,7 @@ pub fn for_leak(compartments: [Compartment], openings: [Opening], leak: Int) -> 
   for compartment in compartments {
     if compartment.id == leak { continue }
 
-    finding = describe(compartment, reached)
+    finding = describe(compartment, reached, water_mm)
     prove is_never_lower(openings, leak, finding) by {
       prove every path: List<Step> {
         if is_path(openings, leak, path, compartment.id) {
@@ -118,13 +131,14 @@ pub fn for_leak(compartments: [Compartment], openings: [Opening], leak: Int) -> 
   findings
 }
 
-fn describe(compartment: Compartment, reached: Map<Int, Reach>) -> Finding {
+fn describe(compartment: Compartment, reached: Map<Int, Reach>, water_mm: Height?) -> Finding {
   reach = reached.get(compartment.id)
   Finding {
     compartment_id: compartment.id,
     name: compartment.name,
     essential_machinery: compartment.essential_machinery,
     flood_height_mm: reach?.height_mm,
+    floods: water_mm.map(water => reach is some(wet) and wet.height_mm <= water),
     path: if compartment.is_essential() { reach?.path } else { none },
   }
 }

@@ -9,6 +9,7 @@ import server/two_worlds
 import ./naming
 import ./played { Turn }
 import ./scenes { Person, Ship, add_person, add_ship, admin, expect_name_taken, outcome, race }
+import ./trawler { Trawler }
 
 with scenarios
 with Keys, KeyChecks = scenes.server_keys()
@@ -296,11 +297,11 @@ test "stored twins keep their names, findings and ranking" {
     expect ship.findings(1).json_at("compartments")
       == [
         `[{"compartment_id":2,"name":"Hold","essential_machinery":null,`,
-        `"flood_height_mm":200,"path":null},`,
+        `"flood_height_mm":200,"floods":null,"path":null},`,
         `{"compartment_id":3,"name":"Engine room","essential_machinery":"Engine",`,
-        `"flood_height_mm":null,"path":null},`,
+        `"flood_height_mm":null,"floods":null,"path":null},`,
         `{"compartment_id":4,"name":"Hold ","essential_machinery":null,`,
-        `"flood_height_mm":null,"path":null}]`,
+        `"flood_height_mm":null,"floods":null,"path":null}]`,
       ].join("")
     expect ship.owner.client.get("{ship.url}/ranking").json_at("repairs")
       == [
@@ -412,12 +413,13 @@ test "an owner gets each compartment's flood height, and the path to essential m
     expect ship.findings(peak).json_at("compartments")
       == [
         `[{"compartment_id":3,"name":"Engine room","essential_machinery":"Engine",`,
-        `"flood_height_mm":650,"path":[{"opening_id":2,"height_mm":650,"into_compartment_id":4},`,
+        `"flood_height_mm":650,"floods":null,`,
+        `"path":[{"opening_id":2,"height_mm":650,"into_compartment_id":4},`,
         `{"opening_id":3,"height_mm":200,"into_compartment_id":3}]},`,
         `{"compartment_id":4,"name":"Hold","essential_machinery":null,`,
-        `"flood_height_mm":650,"path":null},`,
+        `"flood_height_mm":650,"floods":null,"path":null},`,
         `{"compartment_id":2,"name":"Store","essential_machinery":"Radio",`,
-        `"flood_height_mm":null,"path":null}]`,
+        `"flood_height_mm":null,"floods":null,"path":null}]`,
       ].join("")
     expect ship.findings(hold).int_at("compartments.0.flood_height_mm") == 200
     expect ship.findings(store).json_at("compartments.0.flood_height_mm") == "null"
@@ -732,6 +734,38 @@ test "a stored vessel has no water height until one is set" {
   with_stored_twins(ship => {
     expect ship.water().body == no_water
     expect ship.set_water(250).status() == 200
+  })
+}
+
+test "a compartment floods if its flood height is at or below the water height" {
+  with_server(() => {
+    Trawler { ship, ids } = trawler.add()
+    before = ship.findings(ids["Hold"])
+    expect before.json_at("water_mm") == "null"
+    expect trawler.floods(before) == [
+      "Engine room null", "Lazarette null", "Forepeak null", "Accommodation null",
+      "Wheelhouse null",
+    ]
+
+    _ = ship.set_water(900)
+    at_900 = ship.findings(ids["Hold"])
+    expect at_900.int_at("water_mm") == 900
+    expect trawler.floods(at_900) == [
+      "Engine room true", "Lazarette true", "Forepeak true", "Accommodation true",
+      "Wheelhouse false",
+    ]
+    expect at_900.int_at("compartments.4.flood_height_mm") == 5_200
+    expect at_900.int_at("compartments.4.path.size") == 2
+    expect at_900.json_at("compartments.4.path") == before.json_at("compartments.4.path")
+
+    _ = ship.set_water(899)
+    expect trawler.floods(ship.findings(ids["Hold"])) == [
+      "Engine room true",
+      "Lazarette true",
+      "Forepeak false",
+      "Accommodation false",
+      "Wheelhouse false",
+    ]
   })
 }
 

@@ -27,7 +27,7 @@ pub fn openings_of(gaps: [Gap]) -> List<Opening> {
 }
 
 // The compartments that are wet while the water stands at `level`.
-fn wet_at(openings: [Opening], leak: Int, level: Int) -> Set<Int> {
+pub fn wet_at(openings: [Opening], leak: Int, level: Int) -> Set<Int> {
   under_water = openings.filter(gap => gap.condition != :watertight and gap.height_mm <= level)
   var wet = Set<Int>(), size_before = 0
   wet.add(leak)

@@ -23,6 +23,8 @@ pub type Action =
   | reject(repair: Pick)
   | report_and_decide(opening: Pick, is_sound: Bool)
   | move_machinery(room: Room)
+  | set_water(level: Level)
+  | clear_water
 
 pub data Turn { action: Action, leak: Room }
 
@@ -36,6 +38,7 @@ data Played {
   openings: List<Opening> = [],
   doors: Set<Int> = Set(),
   repairs: List<Repair> = [],
+  water_mm: Int? = none,
 }
 
 pub fn play(turns: [Turn]) {
@@ -43,6 +46,7 @@ pub fn play(turns: [Turn]) {
   neighbor = scenes.add_ship("Kea")
   (hold, engine) = (neighbor.add_compartment("Hold"), neighbor.add_compartment("Aft", "Engine"))
   _ = neighbor.report_repair(neighbor.add_opening("hole", hold, engine, -500))
+  _ = neighbor.set_water(-500)
 
   ship = scenes.add_ship("Tui")
   rooms = List.filled_by(room_count, room => {
@@ -85,6 +89,14 @@ fn Played.act(edit self, action: Action) {
       @decide(position(@repairs.size, 0) else return, is_sound)
     }
     :move_machinery(room) => @move_machinery(@rooms[room])
+    :set_water(level) => {
+      expect @ship.set_water(level * 100).status() == 200
+      @water_mm = level * 100
+    }
+    :clear_water => {
+      expect @ship.clear_water().status() == 204
+      @water_mm = none
+    }
   }
 }
 
@@ -172,7 +184,13 @@ fn Played.expect_conditions(self) {
 }
 
 data Crossing is Json { opening_id: Int, height_mm: Int, into_compartment_id: Int }
-data Shown is Json { compartment_id: Int, flood_height_mm: Int?, path: List<Crossing>? }
+
+data Shown is Json {
+  compartment_id: Int,
+  flood_height_mm: Int?,
+  floods: Bool?,
+  path: List<Crossing>?,
+}
 
 fn Played.expect_findings(self, leak: Int) {
   var expected =
@@ -182,6 +200,8 @@ fn Played.expect_findings(self, leak: Int) {
   shown = json.decode<List<Shown>>(@ship.findings(leak).json_at("compartments"))
   expect shown.map(it => (it.compartment_id, it.flood_height_mm)) == expected
   for it in shown {
+    expect it.floods
+      == @water_mm.map(water => model.wet_at(@openings, leak, water).has(it.compartment_id))
     has_path = @essential.has(it.compartment_id) and it.flood_height_mm is not none
     expect (it.path is not none) == has_path
     path = it.path else continue

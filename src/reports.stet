@@ -8,7 +8,8 @@ import server/verbs { Verbs }
 import ./access { Bearer, Party }
 import ./findings { Finding }
 import ./ranking { Candidate }
-import ./survey { Compartment, Opening }
+import ./survey { Compartment, Height, Opening }
+import ./water
 
 pub fn add_routes(edit router: http.Router<Bearer>) {
   // A vessel at its quotas takes about 80 ms, so a slow machine could pass the usual 250 ms limit.
@@ -18,7 +19,7 @@ pub fn add_routes(edit router: http.Router<Bearer>) {
   })
 }
 
-data Survey { compartments: List<Compartment>, openings: List<Opening> }
+data Survey { compartments: List<Compartment>, openings: List<Opening>, water_mm: Height? }
 
 // The order settles ties between paths, so the same survey always gets the same answer.
 fn load_survey(edit tx: Tx, party: Party) -> Survey {
@@ -30,6 +31,7 @@ fn load_survey(edit tx: Tx, party: Party) -> Survey {
       select id, name, compartment_a, compartment_b, height_mm, condition
       from {party.openings()} order by id
       """),
+    water_mm: water.saved_height(edit tx, party),
   }
 }
 
@@ -40,7 +42,8 @@ fn Survey.check_leak(self, leak: Int) {
 }
 
 data FindingsQuery is http.Query { leak: Int }
-data Findings is Json { leak: Int, compartments: List<Finding> }
+data Findings { leak: Int, water_mm: Height?, compartments: List<Finding> }
+Findings is Json { writes_null = true }
 
 fn show_findings(party: Party, edit tx: Tx, query: FindingsQuery) -> Findings {
   // A repair only counts through its opening's condition.
@@ -50,7 +53,10 @@ fn show_findings(party: Party, edit tx: Tx, query: FindingsQuery) -> Findings {
   vessel.check_leak(query.leak)
   Findings {
     leak: query.leak,
-    compartments: findings.for_leak(vessel.compartments, vessel.openings, query.leak),
+    water_mm: vessel.water_mm,
+    compartments: findings.for_leak(
+      vessel.compartments, vessel.openings, query.leak, vessel.water_mm,
+    ),
   }
 }
 

@@ -22,6 +22,8 @@ fn show(party: Party, edit tx: Tx) -> Water {
   tx.one<Water>("select * from {party.water()}") else Water {}
 }
 
+pub fn saved_height(edit tx: Tx, party: Party) -> Height? { show(party, edit tx).height_mm }
+
 data NewWater is Json { height_mm: Height }
 
 fn set(surveyor: Surveyor, edit tx: Tx, new: NewWater) -> Water {
