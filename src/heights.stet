@@ -1,7 +1,7 @@
 // The flood height between two compartments, as a number that claims can compare and add up.
 // `findings.for_leak` is proved to report this number, and that it's the lowest path's height.
 import ./flood { Reach, Step, flood_height, is_complete, is_path, place_after }
-import ./survey { Opening, max_height, min_height }
+import ./survey { Height, Opening, max_height, min_height }
 
 // Stands for the height of a compartment that never floods. It's above every opening.
 pub const dry = max_height + 1
@@ -20,6 +20,11 @@ pub spec fn height_between(openings: [Opening], from: Int, to: Int) -> Int {
   forward = max(height_between(rest, from, a), height_between(rest, b, to))
   backward = max(height_between(rest, from, b), height_between(rest, a, to))
   min(around, max(last.height_mm, min(forward, backward)))
+}
+
+// With no water height, whatever isn't dry floods.
+pub spec fn floods(openings: [Opening], water_mm: Height?, from: Int, to: Int) -> Bool {
+  height_between(openings, from, to) <= (water_mm else max_height)
 }
 
 // ## Facts about it
@@ -205,5 +210,37 @@ proof fn parted_ends(openings: [Opening], x: Int, y: Int, a: Int, b: Int) {
     height_between(openings, x, a) == dry
       or height_between(openings, a, b) == dry
       or height_between(openings, b, y) == dry
+  }
+}
+
+// ## Openings above the water
+
+pub spec fn under_water(openings: [Opening], water_mm: Height?) -> [Opening] {
+  openings.filter(opening => opening.height_mm <= (water_mm else max_height))
+}
+
+// Leaving them out changes no height that the water reaches, and makes the rest dry.
+pub proof fn only_under_water_counts(openings: [Opening], water_mm: Height?, from: Int, to: Int) {
+  claim height_between(under_water(openings, water_mm), from, to)
+    == if floods(openings, water_mm, from, to) { height_between(openings, from, to) } else { dry }
+
+  if openings.last() is some(last) {
+    rest = openings[..openings.size - 1]
+    only_under_water_counts(rest, water_mm, from, to)
+    only_under_water_counts(rest, water_mm, from, last.compartment_a)
+    only_under_water_counts(rest, water_mm, from, last.compartment_b)
+    only_under_water_counts(rest, water_mm, last.compartment_a, to)
+    only_under_water_counts(rest, water_mm, last.compartment_b, to)
+  }
+}
+
+pub proof fn sealing_under_water(openings: [Opening], water_mm: Height?, sealed: Int) {
+  claim identical(
+    without(under_water(openings, water_mm), sealed),
+    under_water(without(openings, sealed), water_mm),
+  )
+
+  if not openings.is_empty() {
+    sealing_under_water(openings[..openings.size - 1], water_mm, sealed)
   }
 }

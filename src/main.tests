@@ -769,6 +769,38 @@ test "a compartment floods if its flood height is at or below the water height" 
   })
 }
 
+test "the ranking only counts threats at or below the water height" {
+  with_server(() => {
+    Trawler { ship, ids } = trawler.add()
+    in_hold = "leak={ids["Hold"]}"
+    unlimited = ship.ranking(in_hold)
+    expect unlimited.json_at("water_mm") == "null"
+    expect trawler.gains(unlimited)[..3] == ["Forward door 1 0", "Trunk 1 0", "Shaft gland 0 1250"]
+
+    no_gain: List<Text> = [
+      "Limber hole 0 0",
+      "Pipe gap 0 0",
+      "Port cable 0 0",
+      "Starboard cable 0 0",
+      "Forward door 0 0",
+      "Engine door 0 0",
+      "Hydraulic line 0 0",
+      "Trunk 0 0",
+    ]
+
+    for (water_mm, best) in [(1_700, "Shaft gland 0 1250"), (1_500, "Shaft gland 1 0")] {
+      _ = ship.set_water(water_mm)
+      ranking = ship.ranking(in_hold)
+      expect ranking.int_at("water_mm") == water_mm
+      expect trawler.gains(ranking)[0] == best and trawler.gains(ranking)[1..] == no_gain
+    }
+
+    anywhere = trawler.gains(ship.ranking())
+    expect anywhere[..3] == ["Shaft gland 5 0", "Forward door 4 0", "Limber hole 2 0"]
+    expect anywhere.size == 9 and anywhere[3..].all(line => line.ends_with(" 0 0"))
+  })
+}
+
 // ## Against a model
 
 type Turns = List<Turn> where 12 <= it.size <= 30

@@ -5,7 +5,7 @@ import ./survey { Condition, Height, Opening }
 // With so few compartments and heights, generated vessels are full of loops and ties.
 pub const compartment_count = 6
 pub type Place = Int where 0 <= it < compartment_count
-type LowHeight = Int where -2 <= it <= 5
+pub type LowHeight = Int where -2 <= it <= 5
 
 pub data Gap { a: Place, b: Place, height: LowHeight, condition: Condition }
 
@@ -51,12 +51,18 @@ pub fn height_to_reach(openings: [Opening], leak: Int, target: Int) -> Int? {
   none
 }
 
+fn is_above(height_mm: Int, water_mm: Int?) -> Bool {
+  water_mm is some(water) and height_mm > water
+}
+
 // Returns how many pairs of a leak and machinery are parted, and how far the rest's heights rise.
+// A pair doesn't count while it floods above the water height.
 pub fn gain_from_sealing(
   openings: [Opening],
   sealed: Int,
   leaks: [Int],
   essential: Set<Int>,
+  water_mm: Int?,
 ) -> (Int, Int) {
   repaired = openings.filter(gap => gap.id != sealed)
   var parted = 0, rise = 0
@@ -64,7 +70,8 @@ pub fn gain_from_sealing(
     for target in essential {
       if target == leak { continue }
       before = height_to_reach(openings, leak, target) else continue
-      if height_to_reach(repaired, leak, target) is some(after) {
+      if is_above(before, water_mm) { continue }
+      if height_to_reach(repaired, leak, target) is some(after) and not is_above(after, water_mm) {
         rise += after - before
       } else {
         parted += 1

@@ -234,7 +234,8 @@ data Ranked is Json { opening_id: Int, height_mm: Int, gain: Gained }
 fn Played.expect_ranking(self, leak: Int?) {
   leaks = @rooms.filter(id => leak is none or leak == id)
   var expected = @openings.filter(it => it.condition is not :watertight).map(it => {
-    (threats_removed, rise_mm) = model.gain_from_sealing(@openings, it.id, leaks, @essential)
+    (threats_removed, rise_mm) =
+      model.gain_from_sealing(@openings, it.id, leaks, @essential, @water_mm)
     Ranked { opening_id: it.id, height_mm: it.height_mm, gain: Gained { threats_removed, rise_mm } }
   })
 

@@ -1,12 +1,12 @@
 // Which single repair protects the essential machinery most.
 //
-// A threat is a leak in one compartment that can reach the machinery in another. Sealing an opening
-// removes some threats, or raises their flood heights.
+// A threat is a leak in one compartment that can reach the machinery in another, at or below any
+// water height. Sealing an opening removes some threats, or raises their flood heights.
 part proofs/pools, proofs/gains
 
 import graph { UnionFind }
 import json { Json }
-import ./heights { dry, height_between, without }
+import ./heights { dry, floods, height_between, under_water, without }
 import ./pairs
 import ./survey { Compartment, Height, Opening, min_height }
 
@@ -26,37 +26,44 @@ spec fn is_at_stake(leak: Int?, from: Compartment, to: Compartment) -> Bool {
 spec fn is_removed(
   openings: [Opening],
   leak: Int?,
+  water_mm: Height?,
   sealed: Int,
   from: Compartment,
   to: Compartment,
 ) -> Bool {
-  is_at_stake(leak, from, to) and heights.cuts_off(openings, sealed, from.id, to.id)
+  is_at_stake(leak, from, to)
+    and floods(openings, water_mm, from.id, to.id)
+    and not floods(without(openings, sealed), water_mm, from.id, to.id)
 }
 
 spec fn rise(
   openings: [Opening],
   leak: Int?,
+  water_mm: Height?,
   sealed: Int,
   from: Compartment,
   to: Compartment,
 ) -> Int {
   before = height_between(openings, from.id, to.id)
   after = height_between(without(openings, sealed), from.id, to.id)
-  if is_at_stake(leak, from, to) and after < dry { after - before } else { 0 }
+  remains = floods(without(openings, sealed), water_mm, from.id, to.id)
+  if is_at_stake(leak, from, to) and remains { after - before } else { 0 }
 }
 
 pub spec fn is_gain(
   compartments: [Compartment],
   openings: [Opening],
   leak: Int?,
+  water_mm: Height?,
   sealed: Int,
   gain: Gain,
 ) -> Bool {
   gain.threats_removed == compartments.sum(
-    from => compartments.count(to => is_removed(openings, leak, sealed, from, to))
+    from => compartments.count(to => is_removed(openings, leak, water_mm, sealed, from, to))
   )
-    and gain.rise_mm
-      == compartments.sum(from => compartments.sum(to => rise(openings, leak, sealed, from, to)))
+    and gain.rise_mm == compartments.sum(
+      from => compartments.sum(to => rise(openings, leak, water_mm, sealed, from, to))
+    )
 }
 
 pub spec fn is_at_least(gain: Gain, other: Gain) -> Bool {
@@ -72,13 +79,18 @@ pub spec fn breaks_tie(first: Candidate, second: Candidate) -> Bool {
 
 // Returns a repair for each opening that lets water through, the best first. With no `leak`, every
 // compartment counts as a place for one. Each opening has to join two of `compartments`.
-pub fn rank(compartments: [Compartment], openings: [Opening], leak: Int?) -> List<Candidate> {
+pub fn rank(
+  compartments: [Compartment],
+  openings: [Opening],
+  leak: Int?,
+  water_mm: Height?,
+) -> List<Candidate> {
   // Both lists are in order of id, so no id is repeated.
   require every at in 1..compartments.size { compartments[at - 1].id < compartments[at].id }
   require every at in 1..openings.size { openings[at - 1].id < openings[at].id }
 
   claim every candidate in result {
-    is_gain(compartments, openings, leak, candidate.opening_id, candidate.gain)
+    is_gain(compartments, openings, leak, water_mm, candidate.opening_id, candidate.gain)
   }
 
   claim every i in 0..result.size {
@@ -111,9 +123,11 @@ pub fn rank(compartments: [Compartment], openings: [Opening], leak: Int?) -> Lis
       == openings.count(opening => opening.id == id and opening.condition is not :watertight)
   }
 
-  open = openings.filter(opening => opening.is_open())
-  layout = Layout.new(compartments, open, leak)
+  // An opening above the water carries no threat, so it's listed but not measured.
+  layout =
+    Layout.new(compartments, openings.filter(opening => opening.lets_through(water_mm)), leak)
   gains = gains_by_opening(layout)
+  open = openings.filter(opening => opening.is_open())
   var candidates = open.map(opening => Candidate {
     opening_id: opening.id,
     name: opening.name,
@@ -124,10 +138,13 @@ pub fn rank(compartments: [Compartment], openings: [Opening], leak: Int?) -> Lis
   proof compartments_differ(compartments)
   proof openings_differ(openings)
   prove every candidate in candidates {
-    is_gain(compartments, openings, leak, candidate.opening_id, candidate.gain)
+    is_gain(compartments, openings, leak, water_mm, candidate.opening_id, candidate.gain)
   } by {
     sealed = candidate.opening_id
-    measure_is_gain(Trial { layout, compartments, openings, leak, sealed }, candidate.gain)
+    measure_is_gain(
+      Trial { layout, compartments, openings, leak, water_mm, sealed },
+      candidate.gain,
+    )
   }
 
   // Of two repairs that gain the same, the lower opening is under water first.

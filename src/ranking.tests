@@ -1,5 +1,5 @@
 import random
-import ./model { Gap, Place, compartment_count, opening }
+import ./model { Gap, LowHeight, Place, compartment_count, opening }
 
 fn compartments_with(count: Int, essential: [Int]) -> List<Compartment> {
   List.filled_by(count, id => Compartment {
@@ -24,27 +24,41 @@ test "cutting machinery off ranks first, and then the greatest rise" {
     opening(4, 0, 3, 2_000, :uninspected),
     opening(5, 0, 3, 50, :watertight),
   ]
-  expect summary(rank(compartments_with(4, [2, 3]), openings, 0))
+  expect summary(rank(compartments_with(4, [2, 3]), openings, 0, none))
     == [(4, 1, 0), (3, 0, 600), (2, 0, 600), (1, 0, 0)]
 }
 
 test "sealing one of two holes at the same height gains nothing" {
   openings = [opening(1, 0, 1, 500), opening(2, 1, 0, 500)]
-  expect summary(rank(compartments_with(2, [1]), openings, 0)) == [(1, 0, 0), (2, 0, 0)]
+  expect summary(rank(compartments_with(2, [1]), openings, 0, none)) == [(1, 0, 0), (2, 0, 0)]
 }
 
 test "with no leak named, a leak anywhere counts" {
   openings = [opening(1, 0, 1, 500), opening(2, 1, 2, 700)]
-  expect summary(rank(compartments_with(3, [2]), openings, none)) == [(2, 2, 0), (1, 1, 0)]
-  expect summary(rank(compartments_with(3, [2]), openings, 2)) == [(1, 0, 0), (2, 0, 0)]
-  expect rank([], [], none).is_empty()
+  expect summary(rank(compartments_with(3, [2]), openings, none, none)) == [(2, 2, 0), (1, 1, 0)]
+  expect summary(rank(compartments_with(3, [2]), openings, 2, none)) == [(1, 0, 0), (2, 0, 0)]
+  expect rank([], [], none, none).is_empty()
 }
 
-fn expect_gains_of_model(count: Int, essential: [Int], openings: [Opening], leak: Int?) {
+test "lifting a threat above the water removes it, and one that's already above counts for nothing" {
+  compartments = compartments_with(3, [1, 2])
+  openings = [opening(1, 0, 1, 200), opening(2, 0, 1, 800), opening(3, 0, 2, 9_000)]
+  expect summary(rank(compartments, openings, 0, 800)) == [(1, 0, 600), (2, 0, 0), (3, 0, 0)]
+  expect summary(rank(compartments, openings, 0, 799)) == [(1, 1, 0), (2, 0, 0), (3, 0, 0)]
+  expect summary(rank(compartments, openings, 0, 199)) == [(1, 0, 0), (2, 0, 0), (3, 0, 0)]
+}
+
+fn expect_gains_of_model(
+  count: Int,
+  essential: [Int],
+  openings: [Opening],
+  leak: Int?,
+  water_mm: Height?,
+) {
   leaks: List<Int> = if leak is some(only) { [only] } else { List.filled_by(count, id => id) }
-  for candidate in rank(compartments_with(count, essential), openings, leak) {
+  for candidate in rank(compartments_with(count, essential), openings, leak, water_mm) {
     expect (candidate.gain.threats_removed, candidate.gain.rise_mm)
-      == model.gain_from_sealing(openings, candidate.opening_id, leaks, Set.of(essential))
+      == model.gain_from_sealing(openings, candidate.opening_id, leaks, Set.of(essential), water_mm)
   }
 }
 
@@ -52,12 +66,14 @@ test "gains agree with sealing each opening and flooding again" (
   gaps: List<Gap>,
   essential: List<Place>,
   leak: Place?,
+  water_mm: LowHeight?,
 ) {
   expect_gains_of_model(
     compartment_count,
     essential.map(id => Int(id)),
     model.openings_of(gaps),
     leak,
+    water_mm,
   )
 }
 
@@ -66,5 +82,11 @@ test "gains agree with the model on larger, sparser vessels" {
   var rng = random.new(each(0..20))
   openings =
     List.filled_by(18, id => opening(id, rng.below(14), rng.below(14), rng.below(12) * 100 - 300))
-  expect_gains_of_model(14, List.filled_by(4, _ => rng.below(14)), openings, each(none, 0))
+  expect_gains_of_model(
+    14,
+    List.filled_by(4, _ => rng.below(14)),
+    openings,
+    each(none, 0),
+    each(none, 400),
+  )
 }

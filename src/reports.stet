@@ -64,7 +64,7 @@ fn show_findings(party: Party, edit tx: Tx, query: FindingsQuery) -> Findings {
 data RankingQuery { leak: Int? = none }
 RankingQuery is http.Query { null_is_none = false }
 
-data Ranking { leak: Int?, repairs: List<Candidate> }
+data Ranking { leak: Int?, water_mm: Height?, repairs: List<Candidate> }
 Ranking is Json { writes_null = true }
 
 fn show_ranking(party: Party, edit tx: Tx, query: RankingQuery) -> Ranking {
@@ -75,6 +75,7 @@ fn show_ranking(party: Party, edit tx: Tx, query: RankingQuery) -> Ranking {
   if query.leak is some(leak) { vessel.check_leak(leak) }
   Ranking {
     leak: query.leak,
-    repairs: ranking.rank(vessel.compartments, vessel.openings, query.leak),
+    water_mm: vessel.water_mm,
+    repairs: ranking.rank(vessel.compartments, vessel.openings, query.leak, vessel.water_mm),
   }
 }

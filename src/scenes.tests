@@ -160,3 +160,5 @@ pub fn Ship.set_water(self, height_mm: Int) -> Reply {
 pub fn Ship.clear_water(self) -> Reply { @surveyor.client.delete("{@url}/water") }
 
 pub fn Ship.water(self) -> Reply { @owner.client.get("{@url}/water") }
+
+pub fn Ship.ranking(self, query: Str = "") -> Reply { @owner.client.get("{@url}/ranking?{query}") }

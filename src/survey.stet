@@ -72,6 +72,11 @@ pub fn Opening.is_open(self) -> Bool {
   }
 }
 
+// With no water height, the water may rise as high as any opening.
+pub fn Opening.lets_through(self, water_mm: Height?) -> Bool {
+  @is_open() and @height_mm <= (water_mm else max_height)
+}
+
 // Returns the compartment on the other side, or none if the opening isn't in this one's bulkheads.
 pub fn Opening.other_side(self, compartment: Int) -> Int? {
   if compartment == @compartment_a { return @compartment_b }

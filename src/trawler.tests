@@ -52,3 +52,12 @@ pub fn floods(findings: Reply) -> List<Text> {
     it => "{findings.text_at("{it}.name")} {findings.json_at("{it}.floods")}",
   )
 }
+
+// Each repair's name, the threats that it removes, and its rise.
+pub fn gains(ranking: Reply) -> List<Text> {
+  lines(ranking, "repairs", it => {
+    (removed, rise) =
+      (ranking.int_at("{it}.gain.threats_removed"), ranking.int_at("{it}.gain.rise_mm"))
+    "{ranking.text_at("{it}.name")} {removed} {rise}"
+  })
+}

@@ -235,13 +235,16 @@ spec data Trial {
   compartments: List<Compartment>,
   openings: List<Opening>,
   leak: Int?,
+  water_mm: Height?,
   sealed: Int,
 }
 
+spec fn Trial.under_water(self) -> [Opening] { under_water(@openings, @water_mm) }
+
 spec fn Trial.is_sound(self) -> Bool {
-  @layout.describes(@compartments, @openings, @leak)
+  @layout.describes(@compartments, @under_water(), @leak)
     and has_distinct_ids(@compartments)
-    and heights.have_distinct_ids(@openings)
+    and heights.have_distinct_ids(@under_water())
 }
 
 spec fn Trial.size(self) -> Int { @compartments.size }
@@ -252,13 +255,13 @@ spec fn Trial.after(self) -> Pass { Pass { layout: @layout, sealed: @sealed } }
 spec fn Trial.removed(self, i: Int, j: Int) -> Int {
   from = @compartments.get(i) else return 0
   to = @compartments.get(j) else return 0
-  if is_removed(@openings, @leak, @sealed, from, to) { 1 } else { 0 }
+  if is_removed(@openings, @leak, @water_mm, @sealed, from, to) { 1 } else { 0 }
 }
 
 spec fn Trial.rise(self, i: Int, j: Int) -> Int {
   from = @compartments.get(i) else return 0
   to = @compartments.get(j) else return 0
-  rise(@openings, @leak, @sealed, from, to)
+  rise(@openings, @leak, @water_mm, @sealed, from, to)
 }
 
 spec fn Trial.pair_adds_up(self, i: Int, j: Int) -> Bool {
@@ -268,16 +271,36 @@ spec fn Trial.pair_adds_up(self, i: Int, j: Int) -> Bool {
     }
 }
 
+// The layout only has the openings under water, and they give each pair the same gain.
+proof fn pair_under_water(trial: Trial, i: Int, j: Int) {
+  require 0 <= i < trial.size(), 0 <= j < trial.size()
+
+  spec from = trial.compartments[i]
+  spec to = trial.compartments[j]
+  spec before = height_between(trial.under_water(), from.id, to.id)
+  spec after = height_between(without(trial.under_water(), trial.sealed), from.id, to.id)
+  spec counts = is_at_stake(trial.leak, from, to)
+  claim trial.removed(i, j) == if counts and before < dry and after == dry { 1 } else { 0 }
+  claim trial.rise(i, j) == if counts and after < dry { after - before } else { 0 }
+
+  rest = without(trial.openings, trial.sealed)
+  heights.sealing_under_water(trial.openings, trial.water_mm, trial.sealed)
+  heights.only_under_water_counts(trial.openings, trial.water_mm, from.id, to.id)
+  heights.only_under_water_counts(rest, trial.water_mm, from.id, to.id)
+  heights.sealing_never_lowers(trial.openings, trial.sealed, from.id, to.id)
+}
+
 proof fn one_pair(trial: Trial, i: Int, j: Int) {
   require trial.is_sound(), 0 <= i < trial.size(), 0 <= j < trial.size()
   claim trial.pair_adds_up(i, j)
 
-  prove identical(without(trial.openings, none), trial.openings)
+  prove identical(without(trial.under_water(), none), trial.under_water())
 
-  joined_at_flood_height(trial.before(), trial.compartments, trial.openings, i, j)
-  joined_at_flood_height(trial.after(), trial.compartments, trial.openings, i, j)
+  pair_under_water(trial, i, j)
+  joined_at_flood_height(trial.before(), trial.compartments, trial.under_water(), i, j)
+  joined_at_flood_height(trial.after(), trial.compartments, trial.under_water(), i, j)
   (from, to) = (trial.compartments[i].id, trial.compartments[j].id)
-  heights.sealing_never_lowers(trial.openings, trial.sealed, from, to)
+  heights.sealing_never_lowers(trial.under_water(), trial.sealed, from, to)
 }
 
 proof fn all_pairs(trial: Trial, gain: Gain) {
@@ -321,8 +344,10 @@ proof fn no_rise_if_removed(trial: Trial) {
     prove every i in all {
       every j in all { trial.rise(i, j) == 0 }
     } by {
+      pair_under_water(trial, x, y)
+      pair_under_water(trial, i, j)
       heights.cut_raises_nothing(
-        trial.openings,
+        trial.under_water(),
         trial.sealed,
         trial.compartments[x].id,
         trial.compartments[y].id,
@@ -337,18 +362,18 @@ proof fn no_rise_if_removed(trial: Trial) {
 
 proof fn measure_is_gain(trial: Trial, gain: Gain) {
   require trial.is_sound(), trial.layout.measures(trial.sealed, gain)
-  claim is_gain(trial.compartments, trial.openings, trial.leak, trial.sealed, gain)
+  claim is_gain(trial.compartments, trial.openings, trial.leak, trial.water_mm, trial.sealed, gain)
 
   all_pairs(trial, gain)
-  (openings, leak, sealed) = (trial.openings, trial.leak, trial.sealed)
+  (openings, leak, water_mm, sealed) = (trial.openings, trial.leak, trial.water_mm, trial.sealed)
   pairs.by_items(
     trial.compartments,
     (i, j) => trial.removed(i, j),
-    (from, to) => if is_removed(openings, leak, sealed, from, to) { 1 } else { 0 },
+    (from, to) => if is_removed(openings, leak, water_mm, sealed, from, to) { 1 } else { 0 },
   )
   pairs.by_items(
     trial.compartments,
     (i, j) => trial.rise(i, j),
-    (from, to) => rise(openings, leak, sealed, from, to),
+    (from, to) => rise(openings, leak, water_mm, sealed, from, to),
   )
 }
