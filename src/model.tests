@@ -1,6 +1,6 @@
-// A slow, plain model that's written from SPEC.md, and small vessels to try it on. It calls nothing
-// of the code's.
-import ./survey { Condition, Height, Opening }
+// A slow, plain model that's written from SPEC.md and README.md, and small vessels to try it on. It
+// calls nothing of the code's.
+import ./survey { Compartment, Condition, Height, Opening }
 
 // With so few compartments and heights, generated vessels are full of loops and ties.
 pub const compartment_count = 6
@@ -8,6 +8,14 @@ pub type Place = Int where 0 <= it < compartment_count
 pub type LowHeight = Int where -2 <= it <= 5
 
 pub data Gap { a: Place, b: Place, height: LowHeight, condition: Condition }
+
+pub fn compartments_with(count: Int, essential: [Int]) -> List<Compartment> {
+  List.filled_by(count, id => Compartment {
+    id,
+    name: "compartment {id}",
+    essential_machinery: if essential.has(id) { "pump" } else { none },
+  })
+}
 
 pub fn opening(
   id: Int,
@@ -80,4 +88,49 @@ pub fn gain_from_sealing(
   }
 
   (parted, rise)
+}
+
+// `jobs` has each opening's id and its job, and `wet` the other compartments that still flood.
+pub data Plan { jobs: List<(Int, Text)>, wet: List<Int> }
+
+fn job_for(gap: Opening, waiting: Set<Int>) -> Text {
+  if waiting.has(gap.id) {
+    "verify"
+  } else if gap.condition == :uninspected {
+    "inspect"
+  } else {
+    "repair"
+  }
+}
+
+// Tries sealing every set of the openings that are under water, so there mustn't be many.
+pub fn best_plan(
+  openings: [Opening],
+  waiting: Set<Int>,
+  leaks: [Int],
+  essential: Set<Int>,
+  water_mm: Int,
+) -> Plan {
+  choices = openings
+    .filter(gap => gap.condition != :watertight and gap.height_mm <= water_mm)
+    .sorted_by(gap => (gap.height_mm, gap.id))
+  var plans = List<Plan>()
+  for bits in 0..1 << choices.size {
+    var jobs = List<(Int, Text)>(), left = List<Opening>()
+    for at, gap in choices {
+      if (bits >> at) & 1 == 1 {
+        jobs.push((gap.id, job_for(gap, waiting)))
+      } else {
+        left.push(gap)
+      }
+    }
+
+    wet = leaks.flat_map(leak => wet_at(left, leak, water_mm).keys().filter(id => id != leak))
+    if not wet.any(id => essential.has(id)) { plans.push(Plan { jobs, wet: wet.sorted() }) }
+  }
+
+  plans.sort_by(
+    plan => (plan.jobs.count(((_, job)) => job == "repair"), plan.jobs.size, plan.wet.size)
+  )
+  copy plans[0]
 }

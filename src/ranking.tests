@@ -1,13 +1,5 @@
 import random
-import ./model { Gap, LowHeight, Place, compartment_count, opening }
-
-fn compartments_with(count: Int, essential: [Int]) -> List<Compartment> {
-  List.filled_by(count, id => Compartment {
-    id,
-    name: "compartment {id}",
-    essential_machinery: if essential.has(id) { "pump" } else { none },
-  })
-}
+import ./model { Gap, LowHeight, Place, compartment_count, compartments_with, opening }
 
 fn summary(ranking: [Candidate]) -> List<(Int, Int, Int)> {
   ranking.map(
