@@ -1,9 +1,10 @@
+import json
 import sql
 import tasks
 import server/access_test { Customer }
 import server/db { Schema }
 import server/request_search
-import server/scenarios { anonymous }
+import server/scenarios { Reply, anonymous }
 import server/test_db
 import server/two_worlds
 import ./naming
@@ -801,6 +802,170 @@ test "the ranking only counts threats at or below the water height" {
   })
 }
 
+// ## The plan
+
+test "a plan needs a water height, and one that's only tried isn't saved" {
+  with_server(() => {
+    Trawler { ship, .. } = trawler.add()
+    expect outcome(ship.plan()) == "409 no_water_height"
+    expect ship.plan("water_mm=1500").status() == 200
+    expect ship.water().body == no_water
+
+    _ = ship.set_water(1_500)
+    expect ship.plan("water_mm=-1000000").int_at("water_mm") == -1_000_000
+    for person in [ship.owner, ship.surveyor, ship.yard] {
+      expect person.client.get("{ship.url}/plan").int_at("water_mm") == 1_500
+    }
+
+    expect add_person("kim", "surveyor").client.get("{ship.url}/plan").status() == 404
+    _ = ship.clear_water()
+    expect outcome(ship.plan()) == "409 no_water_height"
+  })
+}
+
+test "a plan refuses a bad height, and a bad leak as the ranking does" {
+  with_server(() => {
+    HoledShip { ship, .. } = add_holed_ship()
+    if each(false, true) { _ = ship.set_water(1_500) }
+    for height in ["", "1.5", "high", "1000001", "-1000001", "99999999999999999999"] {
+      expect ship.plan("water_mm={height}").status() == 400
+    }
+
+    elsewhere = add_ship("Kea").add_compartment("Hold")
+    for (leak, status) in [("", 400), ("aft", 400), ("99", 404), ("{elsewhere}", 404)] {
+      refusal = ship.plan("leak={leak}")
+      expect refusal.status() == status and refusal.body == ship.ranking("leak={leak}").body
+    }
+  })
+}
+
+test "a plan gives each job's opening, and what still floods" {
+  with_server(() => {
+    HoledShip { ship, hold, .. } = add_holed_ship("door")
+    _ = ship.add_opening("hole", ship.add_compartment("Void"), hold, 100)
+    jobs = [
+      `"jobs":[{"opening_id":1,"name":"door at 400","compartment_a":1,"compartment_b":2,`,
+      `"height_mm":400,"job":"inspect"}]`,
+    ].join("")
+    expect ship.plan("leak={hold}&water_mm=400").body
+      == `{"leak":1,"water_mm":400,`
+        + jobs
+        + `,"still_floods":[{"compartment_id":3,"name":"Void"}]}`
+    expect ship.plan("water_mm=400").body
+      == `{"leak":null,"water_mm":400,` + jobs + `,"still_floods":null}`
+  })
+}
+
+const engine_room_holes: List<Text> = [
+  "repair Pipe gap",
+  "repair Port cable",
+  "repair Starboard cable",
+]
+
+test "the plan seals every way into the engine room that's under water" {
+  with_server(() => {
+    Trawler { ship, ids } = trawler.add()
+    _ = ship.set_water(1_500)
+    in_hold = "leak={ids["Hold"]}"
+    forward: List<Text> = ["Forepeak", "Accommodation"]
+    cases: List<(Int, List<Text>, List<Text>)> = [
+      (1_500, engine_room_holes + ["inspect Engine door"], forward),
+      (1_400, engine_room_holes + ["inspect Engine door"], forward),
+      (1_399, engine_room_holes, forward),
+      (299, [], []),
+      (5_200, engine_room_holes + ["inspect Forward door", "inspect Engine door"], []),
+    ]
+
+    for (water_mm, jobs, still_floods) in cases {
+      plan = ship.plan("{in_hold}&water_mm={water_mm}")
+      expect trawler.jobs(plan) == jobs and trawler.still_floods(plan) == still_floods
+      expect plan.int_at("water_mm") == water_mm
+    }
+
+    expect ship.plan(in_hold).body == ship.plan("{in_hold}&water_mm=1500").body
+  })
+}
+
+test "the plan follows the work, until the machinery stays dry" {
+  with_server(() => {
+    Trawler { ship, ids } = trawler.add()
+    _ = ship.set_water(1_500)
+    (hold, in_hold) = (ids["Hold"], "leak={ids["Hold"]}")
+    (findings, ranking) = (ship.findings(hold), ship.ranking(in_hold))
+
+    repair = ship.report_repair(ids["Pipe gap"]).int_at("id")
+    expect trawler.jobs(ship.plan(in_hold))[0] == "verify Pipe gap"
+    expect ship.findings(hold).body == findings.body and ship.ranking(in_hold).body == ranking.body
+    _ = ship.reject(repair)
+    _ = ship.inspect(ids["Engine door"], "open")
+    expect trawler.jobs(ship.plan(in_hold)) == engine_room_holes + ["repair Engine door"]
+
+    names = ["Pipe gap", "Port cable", "Starboard cable", "Engine door"]
+    repairs = names.map(name => ship.report_repair(ids[name]).int_at("id"))
+    for at, id in repairs {
+      expect ship.verify(id).status() == 200
+      left: List<Text> = names[at + 1..].map(name => "verify {name}")
+      expect trawler.jobs(ship.plan(in_hold)) == left
+    }
+
+    expect trawler.floods(ship.findings(hold)) == [
+      "Forepeak true", "Accommodation true", "Wheelhouse false", "Engine room false",
+      "Lazarette false",
+    ]
+  })
+}
+
+test "the plan covers the leak that's named, or else a leak anywhere" {
+  with_server(() => {
+    Trawler { ship, ids } = trawler.add()
+    _ = ship.set_water(1_500)
+    anywhere = ship.plan()
+    expect trawler.jobs(anywhere)
+      == engine_room_holes + ["repair Shaft gland", "inspect Engine door"]
+    expect anywhere.json_at("still_floods") == "null"
+
+    aft = ship.plan("leak={ids["Engine room"]}")
+    expect trawler.jobs(aft) == ["repair Shaft gland"]
+    expect trawler.still_floods(aft) == ["Forepeak", "Accommodation", "Hold"]
+
+    forward = ship.plan("leak={ids["Forepeak"]}")
+    expect trawler.jobs(forward) == ["inspect Forward door"]
+    expect trawler.still_floods(forward) == ["Accommodation"]
+  })
+}
+
+fn job_ids(plan: Reply) -> List<(Text, Int)> {
+  List.filled_by(
+    plan.int_at("jobs.size"),
+    at => (plan.text_at("jobs.{at}.job"), plan.int_at("jobs.{at}.opening_id")),
+  )
+}
+
+test "the plan moves to repairs that are waiting, once they're enough" {
+  with_server(() => {
+    ship = add_ship("Tui")
+    (a, b, c) = (ship.add_compartment("A"), ship.add_compartment("B"), ship.add_compartment("C"))
+    d = ship.add_compartment("D", "Engine")
+    (first, second) = (ship.add_opening("hole", a, b, 100), ship.add_opening("hole", a, b, 100))
+    (middle, last) = (ship.add_opening("hole", b, c, 100), ship.add_opening("hole", c, d, 100))
+    _ = ship.set_water(500)
+
+    before = ship.plan("leak={a}")
+    expect job_ids(before) == [("repair", middle)] and trawler.still_floods(before) == ["B"]
+    _ = ship.report_repair(first)
+    expect ship.plan("leak={a}").body == before.body
+
+    _ = ship.report_repair(second)
+    near = ship.plan("leak={a}")
+    expect job_ids(near) == [("verify", first), ("verify", second)]
+    expect trawler.still_floods(near).is_empty()
+
+    _ = ship.report_repair(last)
+    far = ship.plan("leak={a}")
+    expect job_ids(far) == [("verify", last)] and trawler.still_floods(far) == ["B", "C"]
+  })
+}
+
 // ## Against a model
 
 type Turns = List<Turn> where 12 <= it.size <= 30
@@ -819,10 +984,18 @@ fn set_up_customer(name: Str) -> Customer {
   engine = ship.add_compartment("{name} engine room", "{name} engine")
   hold = ship.add_compartment("{name} hold")
   _ = ship.add_compartment("{name} void")
-  _ = ship.inspect(ship.add_opening("door", hold, engine, 300), "open")
+
+  // It's in the plan at whatever water height the test makes up.
+  door = ship.add_opening("door", hold, engine, -1_000_000)
+  _ = ship.inspect(door, "open")
+  _ = ship.surveyor.client.patch(
+    "{ship.url}/openings/{door}",
+    json.object().put("name", "{name} door").finish(),
+  )
   _ = ship.set_water(1_500)
   _ = ship.findings(hold)
   _ = ship.owner.client.get("{ship.url}/ranking?leak={hold}")
+  _ = ship.plan("leak={hold}")
   hole = ship.add_opening("hole", hold, engine, 500)
   _ = ship.reject(ship.report_repair(hole).int_at("id"))
   _ = ship.report_repair(hole)
@@ -982,6 +1155,9 @@ test "nothing that an outsider is sent depends on what a vessel's survey says" {
       "{other.url}/findings?leak={hold}",
       "{other.url}/findings?leak={peak}",
       "{other.url}/ranking?leak={hold}",
+      "{ship.url}/plan?leak={hold}&water_mm=1500",
+      "{other.url}/plan?leak={hold}&water_mm=1500",
+      "{other.url}/plan?leak={peak}&water_mm=1500",
       "{other.url}/repairs?status=verified",
     ])
   })

@@ -46,6 +46,11 @@ fn list(party: Party, edit tx: Tx, filter: Filter, paging: Paging) -> Page<Repai
   tx.page<Repair>(rows, "id", paging.page())
 }
 
+// The ids of the openings whose repair is waiting for a decision.
+pub fn waiting_openings(edit tx: Tx, party: Party) -> Set<Int> {
+  Set.of(tx.all<Int>("select opening_id from {party.repairs()} where status = 'reported'"))
+}
+
 data Report is Json { opening_id: Int, description: Remarks }
 
 fn report(yard: Boatyard, edit tx: Tx, new: Report) -> Created<Repair> {

@@ -1,5 +1,5 @@
-// The official findings. They're worked out from one snapshot of the survey on each request, so
-// they're never stale.
+// The official findings, the ranking and the plan. They're worked out from one snapshot of the
+// survey on each request, so they're never stale.
 import error
 import json { Json }
 import server/db { Tx }
@@ -7,7 +7,9 @@ import server/http
 import server/verbs { Verbs }
 import ./access { Bearer, Party }
 import ./findings { Finding }
+import ./plan { Plan }
 import ./ranking { Candidate }
+import ./repairs
 import ./survey { Compartment, Height, Opening }
 import ./water
 
@@ -16,6 +18,7 @@ pub fn add_routes(edit router: http.Router<Bearer>) {
   router.with(http.Options { cpu: 2s }, group => {
     group.query("GET /vessels/:vessel/findings", show_findings)
     group.query("GET /vessels/:vessel/ranking", show_ranking)
+    group.query("GET /vessels/:vessel/plan", show_plan)
   })
 }
 
@@ -78,4 +81,22 @@ fn show_ranking(party: Party, edit tx: Tx, query: RankingQuery) -> Ranking {
     water_mm: vessel.water_mm,
     repairs: ranking.rank(vessel.compartments, vessel.openings, query.leak, vessel.water_mm),
   }
+}
+
+// `water_mm` is a height to try in place of the saved one. Neither may be empty.
+data PlanQuery { leak: Int? = none, water_mm: Height? = none }
+PlanQuery is http.Query { null_is_none = false }
+
+fn show_plan(party: Party, edit tx: Tx, query: PlanQuery) -> Plan {
+  vessel = load_survey(edit tx, party)
+  if query.leak is some(leak) { vessel.check_leak(leak) }
+  water_mm = query.water_mm
+    else vessel.water_mm
+    else fail error.conflict(
+      "the vessel has no water height, and none was given",
+      code: "no_water_height",
+    )
+
+  waiting = repairs.waiting_openings(edit tx, party)
+  plan.make(vessel.compartments, vessel.openings, waiting, query.leak, water_mm)
 }

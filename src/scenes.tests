@@ -162,3 +162,5 @@ pub fn Ship.clear_water(self) -> Reply { @surveyor.client.delete("{@url}/water")
 pub fn Ship.water(self) -> Reply { @owner.client.get("{@url}/water") }
 
 pub fn Ship.ranking(self, query: Str = "") -> Reply { @owner.client.get("{@url}/ranking?{query}") }
+
+pub fn Ship.plan(self, query: Str = "") -> Reply { @owner.client.get("{@url}/plan?{query}") }

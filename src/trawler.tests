@@ -61,3 +61,11 @@ pub fn gains(ranking: Reply) -> List<Text> {
     "{ranking.text_at("{it}.name")} {removed} {rise}"
   })
 }
+
+pub fn jobs(plan: Reply) -> List<Text> {
+  lines(plan, "jobs", it => "{plan.text_at("{it}.job")} {plan.text_at("{it}.name")}")
+}
+
+pub fn still_floods(plan: Reply) -> List<Text> {
+  lines(plan, "still_floods", it => plan.text_at("{it}.name"))
+}
