@@ -970,7 +970,7 @@ test "the plan moves to repairs that are waiting, once they're enough" {
 
 type Turns = List<Turn> where 12 <= it.size <= 30
 
-test "after any run of survey work, the findings and the ranking are the model's" (turns: Turns) {
+test "after any run of survey work, the findings, ranking and plan are the model's" (turns: Turns) {
   set_time_limit(5m)
   with_server(() => played.play(turns))
 }

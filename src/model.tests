@@ -103,7 +103,12 @@ fn job_for(gap: Opening, waiting: Set<Int>) -> Text {
   }
 }
 
-// Tries sealing every set of the openings that are under water, so there mustn't be many.
+fn bulkhead_of(gap: Opening) -> (Int, Int) {
+  (min(gap.compartment_a, gap.compartment_b), max(gap.compartment_a, gap.compartment_b))
+}
+
+// Tries sealing every set of bulkheads up to the water height, so there mustn't be many. Sealing
+// only some of one bulkhead's openings would stop nothing.
 pub fn best_plan(
   openings: [Opening],
   waiting: Set<Int>,
@@ -115,16 +120,17 @@ pub fn best_plan(
     .filter(gap => gap.condition != :watertight and gap.height_mm <= water_mm)
     .sorted_by(gap => (gap.height_mm, gap.id))
   var plans = List<Plan>()
-  for bits in 0..1 << choices.size {
-    var jobs = List<(Int, Text)>(), left = List<Opening>()
-    for at, gap in choices {
-      if (bits >> at) & 1 == 1 {
-        jobs.push((gap.id, job_for(gap, waiting)))
-      } else {
-        left.push(gap)
-      }
+  bulkheads = Set.of(choices.map(gap => bulkhead_of(gap))).keys()
+  for bits in 0..1 << bulkheads.size {
+    var sealed = Set<(Int, Int)>()
+    for at, bulkhead in bulkheads {
+      if (bits >> at) & 1 == 1 { sealed.add(bulkhead) }
     }
 
+    left = choices.filter(gap => not sealed.has(bulkhead_of(gap)))
+    jobs = choices
+      .filter(gap => sealed.has(bulkhead_of(gap)))
+      .map(gap => (gap.id, job_for(gap, waiting)))
     wet = leaks.flat_map(leak => wet_at(left, leak, water_mm).keys().filter(id => id != leak))
     if not wet.any(id => essential.has(id)) { plans.push(Plan { jobs, wet: wet.sorted() }) }
   }

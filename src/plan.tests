@@ -45,7 +45,7 @@ fn expect_plan_of_model(
 // Each gap comes with whether a repair of it is waiting.
 type Gaps = List<(Gap, Bool)> where it.size <= 10
 
-test "the plan is the best of all sets of openings" (
+test "the plan is the best of all that would do" (
   gaps: Gaps,
   essential: List<Place>,
   leak: Place?,

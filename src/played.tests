@@ -63,10 +63,13 @@ pub fn play(turns: [Turn]) {
     played.expect_conditions()
     played.expect_findings(rooms[turn.leak])
     played.expect_ranking(rooms[turn.leak])
+    played.expect_plan(rooms[turn.leak], none)
   }
 
   for leak in rooms { played.expect_findings(leak) }
   played.expect_ranking(none)
+  played.expect_plan(none, none)
+  for leak in rooms { played.expect_plan(leak, 200) }
 }
 
 // ## The actions
@@ -244,4 +247,28 @@ fn Played.expect_ranking(self, leak: Int?) {
   query = if leak is some(id) { "?leak={id}" } else { "" }
   shown = @ship.owner.client.get("{@ship.url}/ranking{query}").json_at("repairs")
   expect json.decode<List<Ranked>>(shown) == expected
+}
+
+data Planned is Json { opening_id: Int, job: Text }
+data Wet is Json { compartment_id: Int }
+
+fn Played.expect_plan(self, leak: Int?, tried_mm: Int?) {
+  var query = List<Text>()
+  if leak is some(id) { query.push("leak={id}") }
+  if tried_mm is some(height) { query.push("water_mm={height}") }
+  reply = @ship.plan(query.join("&"))
+  water_mm = tried_mm else @water_mm else {
+    expect scenes.outcome(reply) == "409 no_water_height"
+    return
+  }
+
+  waiting = Set.of(@repairs.filter(it => it.status is :reported).map(it => it.opening_id))
+  leaks = @rooms.filter(id => leak is none or leak == id)
+  best = model.best_plan(@openings, waiting, leaks, @essential, water_mm)
+  jobs = json.decode<List<Planned>>(reply.json_at("jobs"))
+  expect jobs.map(it => (it.opening_id, it.job)) == best.jobs
+  if leak is none { return }
+
+  expect json.decode<List<Wet>>(reply.json_at("still_floods")).map(it => it.compartment_id)
+    == best.wet
 }
