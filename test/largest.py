@@ -1,8 +1,9 @@
 #!/usr/bin/env python3
-"""Fills one vessel to its quotas through the built server, and checks its findings and ranking.
+"""Fills vessels to their quotas through the built server, and checks their reports.
 
-Every compartment is essential, and the lowest paths run the vessel's whole length, which makes the
-largest reply and the most repairs to weigh.
+In the first, every compartment is essential, and the lowest paths run the vessel's whole length,
+which makes the largest reply and the most repairs to weigh. In the second, the machinery is as far
+from the leak as it can be, so the plan has the most places to stop the water.
 """
 import http.client
 import json
@@ -31,6 +32,15 @@ def timed_get(token, path):
     return reply
 
 
+def get_plan(token, path):
+    start = time.monotonic()
+    plan = timed_get(token, path)
+    assert time.monotonic() - start < 2, f"{path} took over 2 seconds"
+    assert all(job["job"] == "repair" for job in plan["jobs"])
+    wet = plan["still_floods"] and [it["compartment_id"] for it in plan["still_floods"]]
+    return [job["opening_id"] for job in plan["jobs"]], wet
+
+
 def connect():
     for _ in range(600):
         try:
@@ -47,11 +57,16 @@ def add_person(role):
     return account, call(ADMIN, "POST", f"/accounts/{account}/token", status=201)["token"]
 
 
-def check_largest_vessel():
+def add_vessel():
     _, owner = add_person("owner")
     surveyor_id, surveyor = add_person("surveyor")
     url = f"/vessels/{call(owner, 'POST', '/vessels', {'name': 'Largest'}, 201)['id']}"
     call(owner, "PUT", f"{url}/parties/{surveyor_id}", status=204)
+    return url, owner, surveyor
+
+
+def check_largest_vessel():
+    url, owner, surveyor = add_vessel()
 
     def add_compartment(number, status=201):
         name = str(number).ljust(200, "⚓")
@@ -97,11 +112,43 @@ def check_largest_vessel():
     overall = {hole: 2 * (n + 1) * beyond[n] for n, hole in enumerate(chain)}
     assert rises(f"{url}/ranking") == overall
 
+    # Under the high holes there's no way around, so sealing hole n parts it from all beyond it.
+    call(surveyor, "PUT", f"{url}/water", {"height_mm": 4_999})
+    repairs = timed_get(owner, f"{url}/ranking?leak={ids[0]}")["repairs"]
+    assert [it["opening_id"] for it in repairs[:len(chain)]] == chain
+    removed = [it["gain"]["threats_removed"] for it in repairs]
+    assert removed == list(range(len(chain), 0, -1)) + [0] * (OPENINGS - len(chain))
+    assert get_plan(owner, f"{url}/plan?leak={ids[0]}") == ([chain[0]], [])
+    jobs, _ = get_plan(owner, f"{url}/plan?water_mm=5000")
+    assert len(jobs) == OPENINGS
+
+
+def check_longest_plan():
+    url, owner, surveyor = add_vessel()
+
+    def add(path, **body):
+        return call(surveyor, "POST", f"{url}/{path}", body, 201)["id"]
+
+    ids = [add("compartments", name=f"Hold {number}") for number in range(1, COMPARTMENTS)]
+    ids.append(add("compartments", name="Engine room", essential_machinery="Engine"))
+
+    # `holes[n]` join the nth compartment to the next, counting from 1.
+    holes = {}
+    for n in range(1, COMPARTMENTS):
+        hole = dict(name="Hole", kind="hole", height_mm=100,
+                    compartment_a=ids[n - 1], compartment_b=ids[n])
+        holes[n] = [add("openings", **hole) for _ in range(9 if n in (400, 700) else 10)]
+
+    call(surveyor, "PUT", f"{url}/water", {"height_mm": 100})
+    assert get_plan(owner, f"{url}/plan?leak={ids[0]}") == (holes[400], ids[1:400])
+    assert get_plan(owner, f"{url}/plan") == (holes[COMPARTMENTS - 1], None)
+
 
 server = subprocess.Popen([os.environ["PROGRAM"]], env={**os.environ, "ADMIN_TOKEN": ADMIN})
 try:
     connection = connect()
     check_largest_vessel()
+    check_longest_plan()
 finally:
     server.terminate()
     server.wait()
