@@ -29,9 +29,12 @@ pub spec fn is_as_good(edges: [Edge], side: [Int], other: [Int]) -> Bool {
     or (cost_of(edges, side) == cost_of(edges, other) and every node in side { other.has(node) })
 }
 
+// Unlike a plain list in an `every`, this can be of any size.
+pub spec data Side { nodes: List<Int> }
+
 pub spec fn is_cheapest(edges: [Edge], source: Int, sinks: Set<Int>, side: [Int]) -> Bool {
-  separates(side, source, sinks) and every other: [Int] {
-    if separates(other, source, sinks) { is_as_good(edges, side, other) }
+  separates(side, source, sinks) and every other: Side {
+    if separates(other.nodes, source, sinks) { is_as_good(edges, side, other.nodes) }
   }
 }
 
@@ -98,12 +101,12 @@ fn side_shown_by(pipes: [Pipe], source: Int, sinks: Set<Int>) -> Set<Int>? {
 
   prove is_full_around(pipes, side.keys())
   prove is_reached_by_room(pipes, source, side.keys())
-  prove every other: [Int] {
-    if separates(other, source, sinks) { is_as_good(edges_of(pipes), side.keys(), other) }
-  } by {
-    if separates(other, source, sinks) {
-      full_cut_is_best(pipes, source, sinks, side.keys(), other)
+  prove every other: Side {
+    if separates(other.nodes, source, sinks) {
+      is_as_good(edges_of(pipes), side.keys(), other.nodes)
     }
+  } by {
+    full_cut_is_best(pipes, source, sinks, side.keys(), other.nodes)
   }
 
   side

@@ -163,6 +163,11 @@ pub spec fn have_distinct_ids(openings: [Opening]) -> Bool {
   }
 }
 
+pub proof fn ids_differ(openings: [Opening]) {
+  require every at in 1..openings.size { openings[at - 1].id < openings[at].id }
+  claim have_distinct_ids(openings)
+}
+
 pub spec fn cuts_off(openings: [Opening], sealed: Int, from: Int, to: Int) -> Bool {
   height_between(openings, from, to) < dry
     and height_between(without(openings, sealed), from, to) == dry

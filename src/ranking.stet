@@ -136,7 +136,7 @@ pub fn rank(
   })
 
   proof compartments_differ(compartments)
-  proof openings_differ(openings)
+  proof heights.ids_differ(openings)
   prove every candidate in candidates {
     is_gain(compartments, openings, leak, water_mm, candidate.opening_id, candidate.gain)
   } by {

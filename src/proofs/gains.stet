@@ -58,11 +58,6 @@ proof fn compartments_differ(compartments: [Compartment]) {
   claim has_distinct_ids(compartments)
 }
 
-proof fn openings_differ(openings: [Opening]) {
-  require every at in 1..openings.size { openings[at - 1].id < openings[at].id }
-  claim heights.have_distinct_ids(openings)
-}
-
 // ## Two compartments are joined at the flood height between them
 
 proof fn joined_below(pass: Pass, done: Int, at: Int, i: Int, j: Int) {
