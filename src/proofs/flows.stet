@@ -85,8 +85,11 @@ proof fn full_cut_is_best(pipes: [Pipe], source: Int, sinks: Set<Int>, side: [In
   require separates(side, source, sinks), separates(other, source, sinks)
   claim is_as_good(edges_of(pipes), side, other)
 
+  // The same flow crosses both cuts.
   same_across_any_cut(pipes, source, sinks, side)
   same_across_any_cut(pipes, source, sinks, other)
+
+  // It equals this one's cost, and is at most the other's.
   no_more_than_cost(pipes, side)
   no_more_than_cost(pipes, other)
   if is_full_around(pipes, other) { room_stays_inside(pipes, source, side, other, side.size) }

@@ -278,6 +278,7 @@ proof fn pair_under_water(trial: Trial, i: Int, j: Int) {
   claim trial.removed(i, j) == if counts and before < dry and after == dry { 1 } else { 0 }
   claim trial.rise(i, j) == if counts and after < dry { after - before } else { 0 }
 
+  // The openings above the water can be left out both before the repair and after it.
   rest = without(trial.openings, trial.sealed)
   heights.sealing_under_water(trial.openings, trial.water_mm, trial.sealed)
   heights.only_under_water_counts(trial.openings, trial.water_mm, from.id, to.id)

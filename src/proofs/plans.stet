@@ -145,17 +145,6 @@ proof fn cost_counts_work(
   }
 }
 
-proof fn fewer_repairs_cost_less(
-  extra: Int,
-  repairs: Int,
-  jobs: Int,
-  more_repairs: Int,
-  their_jobs: Int,
-) {
-  require 0 <= repairs, 0 <= jobs <= extra, more_repairs <= their_jobs
-  claim if repairs < more_repairs { extra * repairs + jobs < extra * more_repairs + their_jobs }
-}
-
 // ## The plan for one leak
 
 spec fn Problem.is_cheapest_cut(
@@ -197,13 +186,6 @@ proof fn no_plan_beats_cut(
   has_work_of(problem, other, opening => crosses(opening, wet))
   cost_counts_work(edges, problem.passable(), problem.waiting, extra, side)
   cost_counts_work(edges, problem.passable(), problem.waiting, extra, wet)
-  fewer_repairs_cost_less(
-    extra,
-    repairs_among(problem.around(wet), problem.waiting),
-    problem.around(wet).size,
-    repairs,
-    jobs,
-  )
 }
 
 proof fn cheapest_cut_is_best(
@@ -228,8 +210,6 @@ proof fn cheapest_cut_is_best(
   prove every to: Int { side.has(to) or not problem.floods_after(sealed, from, to) } by {
     if not side.has(to) { sealed_side_holds(problem, sealed, side, from, to) }
   }
-
-  prove problem.is_solved_by(sealed)
 
   // The plan ties with itself, so it lets all of its side flood.
   has_only_its_jobs(problem, side, jobs)
