@@ -1,7 +1,7 @@
 # Flood Paths Aboard
 
 An HTTP service on Postgres that follows the openings between a vessel's compartments, to find how
-high water must rise to spread, and which repair helps most.
+high water must rise to spread, which repair helps most, and which openings to seal together.
 
 Surveyors record compartments and openings, boatyards report repairs, and owners get the findings.
 Heights are whole millimeters above the baseline of a level vessel, to an opening's lowest edge.
@@ -34,9 +34,19 @@ api $surveyor POST /vessels/1/openings \
 
 api $owner GET '/vessels/1/findings?leak=1'  # The engine room floods at 400 mm.
 api $owner GET '/vessels/1/ranking?leak=1'   # Sealing the cable hole gains 1100 mm.
+api $surveyor PUT /vessels/1/water '{"height_mm":1800}'
+api $owner GET '/vessels/1/plan?leak=1'      # Repair the cable hole, and inspect the aft door.
 api $yard POST /vessels/1/repairs '{"opening_id":1,"description":"Fitted a gland"}'
 api $surveyor POST /vessels/1/repairs/1/verify
 api $owner GET '/vessels/1/findings?leak=1'  # Now it floods at 1500 mm, by the uninspected door.
+api $owner GET '/vessels/1/plan?leak=1'      # So one job is left.
+```
+
+That last plan is:
+
+```json
+{"leak":1,"water_mm":1800,"jobs":[{"opening_id":2,"name":"Aft door","compartment_a":1,
+  "compartment_b":2,"height_mm":1500,"job":"inspect"}],"still_floods":[]}
 ```
 
 ## Routes
@@ -53,16 +63,18 @@ The rest are under `/vessels/:vessel`. A *party* is its owner, or anyone they've
 
 | Route | Who | Body |
 |-|-|-|
-| `GET /parties`, `/compartments`, `/openings`, `/repairs?status=` | any party | |
+| `GET /parties`, `/compartments`, `/openings`, `/repairs?status=`, `/water` | any party | |
 | `PUT`, `DELETE /parties/:account` | owner | |
 | `POST /compartments`, `PATCH`, `DELETE /compartments/:id` | surveyor | `name`, and `essential_machinery` if it holds any |
 | `POST /openings` | surveyor | `name`, `kind` (`hole` or `door`), `compartment_a`, `compartment_b`, `height_mm` |
 | `PATCH`, `DELETE /openings/:id` | surveyor | `name`, `height_mm` |
 | `POST /openings/:id/inspection` | surveyor | `found` (`open` or `watertight`) |
+| `PUT`, `DELETE /water` | surveyor | To set it, `height_mm` |
 | `POST /repairs` | boatyard | `opening_id`, `description` |
 | `POST /repairs/:id/verify`, `/repairs/:id/reject` | surveyor | To reject, `because` |
 | `GET /findings?leak=COMPARTMENT_ID` | any party | |
 | `GET /ranking`, `/ranking?leak=COMPARTMENT_ID` | any party | |
+| `GET /plan`, with an optional `leak` and `water_mm` | any party | |
 
 A list has up to 500 `items`. To get the rest, pass its `next` as `?after=`. A write that's sent
 again with the same `Idempotency-Key` header is only done once, apart from replacing a token.
@@ -78,23 +90,47 @@ Any other difference counts, including an accent. Recording or renaming a compar
 name gets 409 `name_taken`, with the other's id and name in the message, and nothing is saved. A
 compartment may take another spelling of its own name. Names are kept and shown as typed.
 
-One room under two different names, such as "Hold" and "Fish hold", can't be noticed. If its openings
-are split between them, the findings miss the paths through it. The same goes for twins that are
-already stored, such as "Hold" and "Hold ". They stay as two compartments, and can be corrected, but
-any new name has to obey the rule.
+One room under two different names, such as "Hold" and "Fish hold", can't be noticed. If its
+openings are split between them, the findings and the plan miss the paths through it. The same goes
+for twins that are already stored, such as "Hold" and "Hold ". They stay as two compartments, and
+can be corrected, but any new name has to obey the rule.
+
+**The water height** is the highest that water could stand inside the vessel, as its surveyor
+judges. Water passes an opening that's at or below it. `/water` gives its `height_mm`, `set_by` and
+`set_at`, and the findings and the ranking give it as `water_mm`. All are null until it's set.
 
 **Findings** list every other compartment, the first to flood first. Its `flood_height_mm` is null
 if it stays dry. One that holds essential machinery also has the `path` that the water takes.
+`floods` says whether the flood height is at or below the water height, and is null without one.
 
 **The ranking** lists each opening that lets water through, with what sealing it alone would gain.
 A *threat* is a leak in one compartment that can reach essential machinery in another. Repairs rank
 by `threats_removed`, and then by `rise_mm`, the total rise in the remaining threats' flood heights.
-Without `leak`, it counts a leak in each compartment.
+Without `leak`, it counts a leak in each compartment. With a water height, only the threats at or
+below it count, so a repair that lifts one above it removes it.
+
+**The plan** lists the openings that must all become watertight to leave no threat at or below the
+water height. It covers the `leak` that's named, or else a leak in any one compartment. Of the plans
+that would do, it has the fewest `repair` jobs, then the fewest jobs, and then the fewest
+compartments that still flood.
+- `jobs` has the lowest opening first. Its `job` is `verify` if a repair of it is waiting for a
+  decision, or else `inspect` if it's an uninspected door, and otherwise `repair`.
+- `still_floods` has the other compartments that the leak would flood afterward, and is null without
+  `leak`.
+- `water_mm` in the query tries another height, and saves nothing. With neither that nor a saved
+  height, the plan gets 409 `no_water_height`.
 
 ## Limits
-- **The ranking takes no account of how high water can really get,** and all machinery counts alike.
-  So a repair that cuts off a pump at 9,000 mm ranks above one that lifts the engine room from 200 mm
-  to 8,000 mm. Both figures are in the reply.
+- **Without a water height, the ranking takes no account of how high water can really get.** So a
+  repair that cuts off a pump at 9,000 mm ranks above one that lifts the engine room from 200 mm to
+  8,000 mm. Both figures are in the reply.
+- **The ranking weighs one repair at a time,** and all machinery counts alike. If water has several
+  ways in, each may gain nothing alone, so ask for the plan.
+- **One water height serves the whole vessel,** and a plan has no margin above it. An opening that's
+  1 mm higher is left out.
+- **A plan counts repairs, and doesn't price them.** It prefers any number of inspections and
+  verifications to one repair. If a door is then found open, or a repair is rejected, the next plan
+  may choose other openings.
 - **No repair is partial.** A verified repair seals its opening. If a yard only raises a sill, the
   surveyor rejects the repair and corrects the opening's height.
 - **Ids have gaps,** since they come from counters that all vessels share. A gap shows how many
@@ -112,12 +148,27 @@ whenever it returns:
 - Each flood height is exactly the highest opening of a real path, and for essential machinery that
   path is the one shown.
 - A path may use any opening that isn't watertight, so an uninspected door counts as open.
+- `floods` is true exactly if the flood height is at or below the water height, and is null if
+  there's none.
 
 **Proved of the ranking,** on the same terms:
 - It lists each opening that isn't watertight once, and no other.
 - Each gain is exactly the difference between the findings with that opening and without it: the
-  threats that are gone, and the total rise in the rest. No repair lowers a flood height.
+  threats that are gone, and the total rise in the rest. With a water height, only the threats at or
+  below it count. No repair lowers a flood height.
 - No repair ranks below one that gains less. Ties go to the lower opening, then the earlier record.
+
+**Proved of the plan,** on the same terms:
+- Once all its openings are watertight, no leak that it covers reaches essential machinery in another
+  compartment at its water height.
+- No other set of openings that would do so needs fewer repairs, or as many repairs and fewer jobs.
+  For a named leak, one that ties on both floods every compartment that this plan does.
+- `still_floods` has exactly the other compartments that the leak would then flood.
+- Each job shows its opening as recorded, with the right `job`. The lowest comes first, and then the
+  earlier record.
+- For a named leak, those rest on a check that's made on every call. A library searches for the
+  place to stop the water, and the proof is that any answer which passes the check is the best. That
+  the library's answer always passes is only tested. One that didn't would get a 500.
 
 **Proved of the routes:**
 - The function that sets an opening's condition is only called by an inspection of that opening,
@@ -125,16 +176,18 @@ whenever it returns:
 - Apart from recording, correcting and removing an opening, nothing else uses the surveyor's right
   to write one. So reporting or rejecting a repair doesn't, for a door or a hole.
 - The record that a correction saves has the condition that it read.
+- Only setting and clearing the water height use the surveyor's right to write it.
 - The findings and the ranking don't use a party's right to read repairs.
 - Recording a compartment only succeeds if its name has been through the check for a taken name. A
   correction only saves a name that has too, or exactly the one that it read. Apart from removing a
   compartment, nothing else uses the surveyor's right to write one. The check itself is only tested.
 
-**Where the proofs stop.** The first two begin once the survey has been read, and end before the
-reply is written. They don't rule out a panic or a time limit, which gets a 500 and no answer. The
-third knows which functions are called, but not what their SQL does, or which path leads to which
-handler. It lists the functions in src/access.stet that may write one vessel's rows, but trusts each
-to name the right table, and wouldn't cover a new one that reached every vessel's rows.
+**Where the proofs stop.** The first three begin once the survey, the water height and any waiting
+repairs have been read, and end before the reply is written. They don't rule out a panic or a time
+limit, which gets a 500 and no answer. The last knows which functions are called, but not what their
+SQL does, or which path leads to which handler. It lists the functions in src/access.stet that may
+write one vessel's rows, but trusts each to name the right table, and wouldn't cover a new one that
+reached every vessel's rows.
 
 **Checked as it runs:**
 - By the database, at each commit: a hole only becomes watertight in the transaction that verifies a
@@ -143,20 +196,23 @@ to name the right table, and wouldn't cover a new one that reached every vessel'
 - By the database: no token is stored for the first admin.
 - On each signed-in request: its token is still the account's once the body has arrived.
 - By the ranking, on each call: the compartments and openings come in order of id, with no repeats.
+  The plan checks that of the openings.
 
 **Only tested:**
 - Reading the survey, what each statement saves, and writing the replies. The server is compared
-  with a plain model after each step of drawn runs of recording, inspecting, correcting, removing
-  and repairing, on a vessel of four compartments.
+  with a plain model after each step of drawn runs of recording, inspecting, correcting, removing,
+  repairing and setting the water height, on a vessel of four compartments.
+- Which water height a plan uses, which repairs it finds waiting, and the order of `still_floods`.
 - That a new door is saved as uninspected, and that valid requests are accepted.
 - Which names count as the same, in drawn runs of recording, renaming and removing compartments, and
   that stored twins keep their findings and ranking.
 - That writes to a vessel take turns, by races between two surveyors: for a name, for the last
-  compartment, over an opening's compartment, and over a repair or an inspection.
+  compartment, over an opening's compartment, and over a repair, an inspection or the water height.
 - A crash during a verification.
 - Who may see and change what, on every route, and that no reply to an outsider depends on what a
   survey says. That leaves out how long a reply takes, and the gaps between ids (see Limits).
 - That each account has one working token, that no route serves one that was replaced while the
   request was on its way, and that nothing is saved under it afterward.
-- The largest vessel, whose findings and ranking each take about 0.1 s. Checking a name against its
-  1,000 compartments takes about 10 ms, or 0.1 s if their names are built to be slow to compare.
+- The largest vessel, whose findings and ranking each take about 0.1 s, and its plan under that. The
+  test allows a plan 2 seconds. Checking a name against its 1,000 compartments takes about 10 ms, or
+  0.1 s if their names are built to be slow to compare.
