@@ -159,8 +159,8 @@ whenever it returns:
 - No repair ranks below one that gains less. Ties go to the lower opening, then the earlier record.
 
 **Proved of the plan,** on the same terms:
-- Once all its openings are watertight, no leak that it covers reaches essential machinery in another
-  compartment at its water height.
+- Once all its openings are watertight, no leak that it covers reaches essential machinery in
+  another compartment at its water height.
 - No other set of openings that would do so needs fewer repairs, or as many repairs and fewer jobs.
   For a named leak, one that ties on both floods every compartment that this plan does.
 - `still_floods` has exactly the other compartments that the leak would then flood.

@@ -164,15 +164,7 @@ pub fn make(
   jobs = jobs_for(needed, waiting)
 
   prove identical(passable, problem.passable())
-  prove identical(needed, problem.around(wet.keys())) by {
-    // Without this step, the proof needs a long search.
-    filter_same(
-      passable,
-      it => wet.has(it.compartment_a) != wet.has(it.compartment_b),
-      it => crosses(it, wet.keys()),
-    )
-  }
-
+  proof around_a_set(problem, wet, needed)
   proof cheapest_cut_is_best(problem, source, machinery, edges, wet.keys(), jobs)
   proof filter_same(
     compartments,

@@ -147,6 +147,17 @@ proof fn cost_counts_work(
 
 // ## The plan for one leak
 
+// The code tests a Set, and the lemmas test its list of keys.
+proof fn around_a_set(problem: Problem, wet: Set<Int>, needed: [Opening]) {
+  require identical(
+    needed,
+    problem.passable().filter(it => wet.has(it.compartment_a) != wet.has(it.compartment_b)),
+  )
+  claim identical(needed, problem.around(wet.keys()))
+
+  prove every id: Int { wet.keys().has(id) == wet.has(id) }
+}
+
 spec fn Problem.is_cheapest_cut(
   self,
   from: Int,
