@@ -1,7 +1,13 @@
 # Notes
 
 ## Open questions
-None.
+- **Should a copy carry over the first vessel's inspections and sealed holes?** The ticket starts a
+  sister from that vessel's survey "and its findings". But nobody has inspected the sister's doors
+  or repaired its holes, so rules 3 and 4 say no. Its openings start as newly recorded ones do, and
+  its findings can be worse than the first vessel's.
+- **Should a survey with stored twins, such as "Hold" and "Hold ", be copied?** The ticket copies
+  every compartment, but that would break rule 8 in the sister. So the copy gets 409 `name_taken`,
+  after the ticket's own refusals, until one twin is renamed.
 
 ## Rules that must always hold
 1. A compartment never floods lower than I'm told, and one that's called dry can't be reached at all.
@@ -20,6 +26,9 @@ None.
 11. Once every opening in my plan is watertight, no leak that it covers reaches essential machinery
     in another compartment at its water height.
 12. No other plan that would do so needs fewer repairs, or as many repairs and fewer jobs.
+13. A copy is saved whole or not at all, and never on top of a survey that's already begun.
+14. Copying changes nothing in the first vessel, and later work on either vessel changes nothing in
+    the other.
 
 ## Other rules
 - Water passes both ways through an opening, at its height exactly. The sea isn't a compartment, and
@@ -47,6 +56,11 @@ None.
   query.
 - A plan's bad `leak` gets its 400 or 404 even if there's also no water height.
 - A door that was found open is a `repair` in a plan, though an inspection can still close it.
+- A surveyor can only copy a vessel that they're engaged for, though its owner may differ from the
+  sister's. Any other `from` gets the same 404 as one that doesn't exist (rule 6).
+- A copy is of the first vessel as it stood at one moment, with its corrections. Work on that vessel
+  doesn't wait for the copy.
+- A copied door is uninspected even if its original was found open, so a plan asks to inspect it.
 - An account has one role for good, and a vessel one owner. An admin sees no vessel, but can issue
   any account's token.
 - Someone who isn't a party to a vessel gets 404, and a party in the wrong role gets 403. What a
