@@ -168,6 +168,13 @@ pub Surveyor is verbs.Caller<Bearer> {
   }
 }
 
+// Admits the surveyor to a second vessel, only to read it. It isn't locked, since a write to it may
+// hold that lock while it waits for this surveyor's account, which would be a deadlock.
+pub fn Surveyor.party_to(self, edit tx: Tx, vessel_id: Int) -> Party {
+  (vessel, _) = Parties.admit_in(edit tx, @party.account, "{vessel_id}", lock: false)
+  Party { vessel, account: @party.account }
+}
+
 pub check Boatyard { pub readonly party: Party }
 
 pub Boatyard is verbs.Caller<Bearer> {

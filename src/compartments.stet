@@ -24,7 +24,7 @@ pub fn add_routes(edit router: http.Router<Bearer>) {
 data Recorded is Row { id: Id<Compartments>, name: Name, essential_machinery: Name? }
 Recorded is Json { writes_null = true }
 
-data Details is Json { name: Name, essential_machinery: Name? }
+data Details is Json, Row { name: Name, essential_machinery: Name? }
 
 fn list(party: Party, edit tx: Tx, paging: Paging) -> Page<Recorded> {
   tx.page<Recorded>(party.compartments(), "id", paging.page())
@@ -77,6 +77,20 @@ fn remove(surveyor: Surveyor, edit tx: Tx, id: Int) {
   tx.must_change("delete from {surveyor.compartments()} where id = {id}")
 }
 
+// ## Copies
+
+// A compartment of another vessel.
+pub data Original is Row { id: Int, name: Name, essential_machinery: Name? }
+
+// The surveyor's vessel has to be empty, since the names are only checked against each other.
+pub fn add_copies(edit tx: Tx, surveyor: Surveyor, originals: [Original]) {
+  check_no_twins(originals)
+  _ = tx.insert_all(
+    surveyor.compartments(),
+    originals.map(it => Details { name: it.name, essential_machinery: it.essential_machinery }),
+  )
+}
+
 // ## Names
 
 // Two names are the same if their keys are. The library's key ignores case and how an accent was
@@ -99,14 +113,29 @@ fn check_name_is_free(edit tx: Tx, surveyor: Surveyor, name: Str, own_id: Int?) 
   )
 }
 
+// Stored twins may stay where they are, but a copy of them would be new twins.
+fn check_no_twins(originals: [Original]) {
+  var earliest = Map<Text, Original>()
+  for original in originals {
+    other = earliest.get_or_insert(name_key(original.name), original)
+    if other.id == original.id { continue }
+
+    fail error.with_sentence(
+      error.conflict("two compartments to copy have the same name", code: "name_taken"),
+      `compartment {twin} can't be copied, since compartment {id} is already named "{name}"`,
+      [("twin", "{original.id}"), ("id", "{other.id}"), ("name", other.name)],
+    )
+  }
+}
+
 data Refusal is Json { error: Text, code: Text }
 
 // An error's own message is logged, so it can't quote a name. This sends its sentence instead.
-fn quote_taken_name(_: http.Request, e: error.Error) -> http.Response {
+pub fn quote_taken_name(_: http.Request, e: error.Error) -> http.Response {
   if e.client_code() != "name_taken" { fail e }
 
   // The name is filled in last, since it could look like a placeholder.
-  (sentence, values) = e.sentence() else panic("check_name_is_free gives a sentence")
+  (sentence, values) = e.sentence() else panic("each name_taken has a sentence")
   var message = sentence
   for (placeholder, value) in values { message = message.replace("\{{placeholder}}", value) }
   http.json(e.status, json.encode(Refusal { error: message, code: e.client_code() }))

@@ -14,6 +14,7 @@ import ./access { Bearer, Role }
 import ./accounts
 import ./database
 import ./compartments
+import ./copies
 import ./openings
 import ./reports
 import ./repairs
@@ -45,6 +46,7 @@ claim never uses access.Surveyor.openings except [
 // Only these get the compartments to write, so no other route can skip the check of a name.
 claim never uses access.Surveyor.compartments except [
   compartments.add,
+  compartments.add_copies,
   compartments.correct,
   compartments.remove,
 ]
@@ -68,6 +70,7 @@ fn add_routes(edit router: http.Router<Bearer>) {
   vessels.add_routes(edit router)
   compartments.add_routes(edit router)
   openings.add_routes(edit router)
+  copies.add_routes(edit router)
   water.add_routes(edit router)
   reports.add_routes(edit router)
   repairs.add_routes(edit router)

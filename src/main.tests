@@ -10,6 +10,7 @@ import server/two_worlds
 import ./naming
 import ./played { Turn }
 import ./scenes { Person, Ship, add_person, add_ship, admin, expect_name_taken, outcome, race }
+import ./sisters { Sisters }
 import ./trawler { Trawler }
 
 with scenarios
@@ -963,6 +964,89 @@ test "the plan moves to repairs that are waiting, once they're enough" {
     _ = ship.report_repair(last)
     far = ship.plan("leak={a}")
     expect job_ids(far) == [("verify", last)] and trawler.still_floods(far) == ["B", "C"]
+  })
+}
+
+// ## Copies
+
+test "only the sister's surveyor copies to it, and from another vessel, which may be empty" {
+  with_server(() => {
+    Sisters { tui, kea } = sisters.add()
+    (url, stranger) = ("{kea.url}/copy", add_person("kim", "surveyor"))
+    for body in [`{"from":1}`, `{}`] {
+      expect kea.owner.client.post(url, body).status() == 403
+      expect kea.yard.client.post(url, body).status() == 403
+      expect stranger.client.post(url, body).status() == 404
+    }
+
+    for body in ["", `{}`, `{"from":null}`, `{"from":1.5}`, `{"from":"1"}`] {
+      expect kea.surveyor.client.post(url, body).status() == 400
+    }
+
+    expect kea.copy_from(kea.id()).status() == 400
+    for id in [99, 0, -1, Int.max_value()] { expect kea.copy_from(id).status() == 404 }
+    expect kea.compartment_names() == []
+
+    expect kea.copy_from(tui.add_sister("Weka").id()).body == `{"compartments":0}`
+    expect kea.copy_from(tui.id()).status() == 200
+    expect kea.compartment_names() == ["Hold", "Engine room", "Lazarette", "Void"]
+  })
+}
+
+test "a vessel that the surveyor isn't engaged for can't be copied, or told from a missing one" {
+  with_server(() => {
+    (tui, kea) = (sisters.add().tui, add_ship("Another owner's"))
+    missing = kea.copy_from(99)
+    if each("never engaged", "dismissed") == "dismissed" {
+      tui.engage(kea.surveyor)
+      expect tui.owner.client.delete("{tui.url}/parties/{kea.surveyor.id}").status() == 204
+    }
+
+    hidden = kea.copy_from(tui.id())
+    expect hidden.status() == 404 and hidden.body == missing.body
+    expect kea.compartment_names() == []
+
+    tui.engage(kea.surveyor)
+    expect kea.copy_from(tui.id()).status() == 200
+  })
+}
+
+test "a copy isn't made on top of a survey, and a repeat of one gets the same reply" {
+  with_server(() => {
+    Sisters { tui, kea } = sisters.add()
+    peak = kea.add_compartment("Forepeak")
+    expect outcome(kea.copy_from(tui.id())) == "409 survey_exists"
+    expect outcome(kea.copy_from(tui.add_sister("Weka").id())) == "409 survey_exists"
+    expect kea.copy_from(kea.id()).status() == 400 and kea.copy_from(99).status() == 404
+    expect kea.compartment_names() == ["Forepeak"]
+    expect kea.remove_compartment(peak).status() == 204
+
+    var keyed = copy kea
+    keyed.surveyor.client = kea.surveyor.client.with_header("idempotency-key", "k")
+    (first, repeat) = (keyed.copy_from(tui.id()), keyed.copy_from(tui.id()))
+    expect first.status() == 200 and repeat.status() == 200 and repeat.body == first.body
+    expect outcome(kea.copy_from(tui.id())) == "409 survey_exists"
+    expect kea.compartment_names() == tui.compartment_names()
+  })
+}
+
+test "stored twins aren't copied until one has been renamed" {
+  with_stored_twins(tui => {
+    kea = tui.add_sister("Kea")
+    void = kea.add_compartment("Void")
+    expect outcome(kea.copy_from(tui.id())) == "409 survey_exists"
+    expect kea.remove_compartment(void).status() == 204
+
+    since = scenarios.checkpoint()
+    refused = kea.copy_from(tui.id())
+    expect outcome(refused) == "409 name_taken" and not since.was_logged("Hold")
+    expect refused.text_at("error")
+      == `compartment 4 can't be copied, since compartment 2 is already named "Hold"`
+    expect kea.compartment_names() == []
+
+    expect tui.rename_compartment(4, " Aft  hold").status() == 200
+    expect kea.copy_from(tui.id()).status() == 200
+    expect kea.compartment_names() == ["Forepeak", "Hold", "Engine room", " Aft  hold"]
   })
 }
 

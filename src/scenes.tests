@@ -78,6 +78,19 @@ pub fn add_ship(name: Str) -> Ship {
   ship
 }
 
+pub fn Ship.id(self) -> Int {
+  @url.trim_prefix("/vessels/").to_int() else panic("a vessel's path ends with its id")
+}
+
+// Another vessel with the same parties.
+pub fn Ship.add_sister(self, name: Str) -> Ship {
+  id = @owner.client.post("/vessels", json.object().put("name", name).finish()).int_at("id")
+  sister = Ship { ..copy self, url: "/vessels/{id}" }
+  sister.engage(@surveyor)
+  sister.engage(@yard)
+  sister
+}
+
 pub fn Ship.engage(self, person: Person) {
   expect @owner.client.put("{@url}/parties/{person.id}", "").status() == 204
 }
@@ -118,9 +131,16 @@ pub fn Ship.compartment_names(self) -> List<Text> {
   json.decode<List<Named>>(listed).map(it => it.name)
 }
 
-pub fn Ship.record_opening(self, kind: Str, a: Int, b: Int, height_mm: Int) -> Reply {
+pub fn Ship.record_opening(
+  self,
+  kind: Str,
+  a: Int,
+  b: Int,
+  height_mm: Int,
+  name: Text? = none,
+) -> Reply {
   body = json.object()
-    .put("name", "{kind} at {height_mm}")
+    .put("name", name else "{kind} at {height_mm}")
     .put("kind", kind)
     .put("compartment_a", a)
     .put("compartment_b", b)
@@ -136,6 +156,10 @@ pub fn Ship.add_opening(self, kind: Str, a: Int, b: Int, height_mm: Int) -> Int 
 pub fn Ship.inspect(self, opening: Int, found: Str) -> Reply {
   body = json.object().put("found", found).finish()
   @surveyor.client.post("{@url}/openings/{opening}/inspection", body)
+}
+
+pub fn Ship.copy_from(self, vessel: Int) -> Reply {
+  @surveyor.client.post("{@url}/copy", json.object().put("from", vessel).finish())
 }
 
 pub fn Ship.findings(self, leak: Int) -> Reply { @owner.client.get("{@url}/findings?leak={leak}") }
