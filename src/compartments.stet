@@ -80,15 +80,20 @@ fn remove(surveyor: Surveyor, edit tx: Tx, id: Int) {
 // ## Copies
 
 // A compartment of another vessel.
-pub data Original is Row { id: Int, name: Name, essential_machinery: Name? }
+pub data Original is Json { id: Int, name: Name, essential_machinery: Name? }
 
-// The surveyor's vessel has to be empty, since the names are only checked against each other.
-pub fn add_copies(edit tx: Tx, surveyor: Surveyor, originals: [Original]) {
+// Returns each copy's id, by its original's. The surveyor's vessel has to be empty, since the names
+// are only checked against each other.
+pub fn add_copies(edit tx: Tx, surveyor: Surveyor, originals: [Original]) -> Map<Int, Int> {
   check_no_twins(originals)
   _ = tx.insert_all(
     surveyor.compartments(),
     originals.map(it => Details { name: it.name, essential_machinery: it.essential_machinery }),
   )
+
+  // They were inserted in order, so their ids rise in that order.
+  ids = tx.all<Int>("select id from {surveyor.party.compartments()} order by id")
+  Map.of_pairs(List.filled_by(ids.size, at => (originals[at].id, ids[at])))
 }
 
 // ## Names

@@ -1,11 +1,14 @@
 // A surveyor starts a sister vessel's survey from a copy of the first vessel's.
 import error
 import json { Json }
+import sql { Row }
 import server/db { Tx }
 import server/http
+import server/row
 import server/verbs { Verbs }
-import ./access { Bearer, Surveyor }
+import ./access { Bearer, Party, Surveyor }
 import ./compartments
+import ./openings
 
 pub fn add_routes(edit router: http.Router<Bearer>) {
   router.with_errors(compartments.quote_taken_name, group => {
@@ -14,7 +17,7 @@ pub fn add_routes(edit router: http.Router<Bearer>) {
 }
 
 data Source is Json { from: Int }
-data Counts is Json { compartments: Int }
+data Counts is Json { compartments: Int, openings: Int }
 
 fn copy_survey(surveyor: Surveyor, edit tx: Tx, vessel: Int, source: Source) -> Counts {
   if source.from == vessel { fail error.bad_request("a vessel can't be copied to itself") }
@@ -24,12 +27,34 @@ fn copy_survey(surveyor: Surveyor, edit tx: Tx, vessel: Int, source: Source) -> 
     fail error.conflict("this vessel's survey has already begun", code: "survey_exists")
   }
 
-  originals = tx.all<compartments.Original>("select * from {first.compartments()} order by id")
-  compartments.add_copies(edit tx, surveyor, originals)
-  Counts { compartments: originals.size }
+  originals = read_originals(edit tx, first)
+  new_ids = compartments.add_copies(edit tx, surveyor, originals.compartments.value)
+  openings.add_copies(edit tx, surveyor, originals.openings.value, new_ids)
+  Counts {
+    compartments: originals.compartments.value.size,
+    openings: originals.openings.value.size,
+  }
 }
 
 // The sister's lock keeps the answer true until the commit.
 fn has_begun(edit tx: Tx, surveyor: Surveyor) -> Bool {
   tx.one<Int>("select id from {surveyor.party.compartments()} limit 1") is not none
+}
+
+data Originals is Row {
+  compartments: json.AsText<List<compartments.Original>>,
+  openings: json.AsText<List<openings.Original>>,
+}
+
+// Work on the first vessel goes on meanwhile, so it takes a single statement to see both of its
+// tables at the same moment.
+fn read_originals(edit tx: Tx, first: Party) -> Originals {
+  row.required(tx.one<Originals>("""
+    select
+      (select coalesce(json_agg(it order by it.id), '[]') from (
+        select id, name, essential_machinery from {first.compartments()}) it) as compartments,
+      (select coalesce(json_agg(it order by it.id), '[]') from (
+        select id, name, kind, compartment_a, compartment_b, height_mm
+        from {first.openings()}) it) as openings
+    """))
 }

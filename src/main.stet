@@ -38,6 +38,7 @@ claim never uses openings.set_condition except [openings.inspect, repairs.verify
 // Only these get the openings to write.
 claim never uses access.Surveyor.openings except [
   openings.add,
+  openings.add_copies,
   openings.correct,
   openings.remove,
   openings.set_condition,

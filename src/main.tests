@@ -969,6 +969,93 @@ test "the plan moves to repairs that are waiting, once they're enough" {
 
 // ## Copies
 
+test "a sister gets the survey in order, under new ids, with the same findings and ranking" {
+  with_server(() => {
+    Sisters { tui, kea } = sisters.add()
+    reply = kea.copy_from(tui.id())
+    expect reply.status() == 200 and reply.body == `{"compartments":4,"openings":3}`
+    expect sisters.survey(kea) == [
+      "Hold: empty",
+      "Engine room: Engine",
+      "Lazarette: Steering gear",
+      "Void: empty",
+      "Cable hole: open hole, Hold to Engine room, at 400",
+      "Aft door: uninspected door, Hold to Engine room, at 1500",
+      "Shaft gland: open hole, Engine room to Lazarette, at 450",
+    ]
+
+    ids = sisters.ids(kea)
+    expect sisters.ids(tui).all((name, id) => ids[name] != id)
+    expect sisters.flooding(kea) == ["Engine room 400", "Lazarette 450", "Void null"]
+    findings = kea.findings(ids["Hold"])
+    for at, (opening, into) in [("Cable hole", "Engine room"), ("Shaft gland", "Lazarette")] {
+      expect findings.int_at("compartments.1.path.{at}.opening_id") == ids[opening]
+      expect findings.int_at("compartments.1.path.{at}.into_compartment_id") == ids[into]
+    }
+
+    expect trawler.gains(kea.ranking("leak={ids["Hold"]}"))
+      == ["Shaft gland 1 0", "Cable hole 0 2150", "Aft door 0 0"]
+  })
+}
+
+test "after a copy, work on either vessel changes nothing in the other" {
+  with_server(() => {
+    Sisters { tui, kea } = sisters.add()
+    expect kea.copy_from(tui.id()).status() == 200
+    surveyor = kea.surveyor.client
+    cable = "{kea.url}/openings/{sisters.ids(kea)["Cable hole"]}"
+    expect surveyor.patch(cable, `{"height_mm":600}`).status() == 200
+    expect sisters.flooding(kea) == ["Engine room 600", "Lazarette 600", "Void null"]
+    expect sisters.flooding(tui) == ["Engine room 400", "Lazarette 450", "Void null"]
+
+    expect surveyor.delete("{tui.url}/openings/{sisters.ids(tui)["Shaft gland"]}").status() == 204
+    expect sisters.flooding(tui) == ["Engine room 400", "Lazarette null", "Void null"]
+    expect sisters.flooding(kea) == ["Engine room 600", "Lazarette 600", "Void null"]
+  })
+}
+
+test "a copy leaves out repairs, parties and the water height, and leaves the first vessel alone" {
+  with_server(() => {
+    Sisters { tui, kea } = sisters.add()
+    expect tui.set_water(1_800).status() == 200
+    (water, yard) = (kea.set_water(1_000), add_person("second yard", "boatyard"))
+    tui.engage(yard)
+    expect Ship { ..copy tui, yard }.report_repair(sisters.ids(tui)["Cable hole"]).status() == 201
+
+    before = sisters.records(tui)
+    expect kea.copy_from(tui.id()).status() == 200
+    expect sisters.records(tui) == before
+    expect kea.owner.client.get("/vessels").text_at("items.1.name") == "Kea"
+    expect kea.owner.client.get("{kea.url}/repairs").int_at("items.size") == 0
+    expect kea.water().body == water.body and water.int_at("height_mm") == 1_000
+    expect yard.client.get("{kea.url}/openings").status() == 404
+    expect trawler.jobs(kea.plan("leak={sisters.ids(kea)["Hold"]}")) == ["repair Cable hole"]
+    expect trawler.jobs(tui.plan("leak={sisters.ids(tui)["Hold"]}"))
+      == ["verify Cable hole", "inspect Aft door"]
+  })
+}
+
+test "the first vessel's inspections and verified repairs seal nothing in its sister" {
+  with_server(() => {
+    Sisters { tui, kea } = sisters.add()
+    (ids, as_recorded) = (sisters.ids(tui), sisters.survey(tui))
+    expect tui.verify(tui.report_repair(ids["Cable hole"]).int_at("id")).status() == 200
+    expect tui.inspect(ids["Aft door"], each("watertight", "open")).status() == 200
+    expect tui.inspect(ids["Shaft gland"], "open").status() == 200
+
+    before = sisters.records(tui)
+    expect kea.copy_from(tui.id()).status() == 200
+    expect sisters.survey(kea) == as_recorded and sisters.records(tui) == before
+    listed = kea.owner.client.get("{kea.url}/openings").body
+    expect listed.count(`"inspected_by":null,"inspected_at":null`) == 3
+    expect sisters.flooding(kea) == ["Engine room 400", "Lazarette 450", "Void null"]
+
+    expect kea.verify(kea.report_repair(sisters.ids(kea)["Cable hole"]).int_at("id")).status()
+      == 200
+    expect sisters.flooding(kea) == ["Engine room 1500", "Lazarette 1500", "Void null"]
+  })
+}
+
 test "only the sister's surveyor copies to it, and from another vessel, which may be empty" {
   with_server(() => {
     Sisters { tui, kea } = sisters.add()
@@ -987,7 +1074,7 @@ test "only the sister's surveyor copies to it, and from another vessel, which ma
     for id in [99, 0, -1, Int.max_value()] { expect kea.copy_from(id).status() == 404 }
     expect kea.compartment_names() == []
 
-    expect kea.copy_from(tui.add_sister("Weka").id()).body == `{"compartments":0}`
+    expect kea.copy_from(tui.add_sister("Weka").id()).body == `{"compartments":0,"openings":0}`
     expect kea.copy_from(tui.id()).status() == 200
     expect kea.compartment_names() == ["Hold", "Engine room", "Lazarette", "Void"]
   })
@@ -1026,7 +1113,7 @@ test "a copy isn't made on top of a survey, and a repeat of one gets the same re
     (first, repeat) = (keyed.copy_from(tui.id()), keyed.copy_from(tui.id()))
     expect first.status() == 200 and repeat.status() == 200 and repeat.body == first.body
     expect outcome(kea.copy_from(tui.id())) == "409 survey_exists"
-    expect kea.compartment_names() == tui.compartment_names()
+    expect sisters.survey(kea) == sisters.survey(tui)
   })
 }
 
@@ -1083,6 +1170,7 @@ fn set_up_customer(name: Str) -> Customer {
   hole = ship.add_opening("hole", hold, engine, 500)
   _ = ship.reject(ship.report_repair(hole).int_at("id"))
   _ = ship.report_repair(hole)
+  _ = ship.add_sister("{name} sister").copy_from(ship.id())
   (owner, surveyor, yard) = (ship.owner.client, ship.surveyor.client, ship.yard.client)
   Customer {
     people: [owner, surveyor, yard],

@@ -37,7 +37,7 @@ fn list(party: Party, edit tx: Tx, paging: Paging) -> Page<Recorded> {
   tx.page<Recorded>(party.openings(), "id", paging.page())
 }
 
-data NewOpening is Json {
+pub data NewOpening is Json {
   name: Name,
   kind: Kind,
   compartment_a: Int,
@@ -117,4 +117,35 @@ pub fn set_condition(edit tx: Tx, surveyor: Surveyor, id: Int, condition: Condit
       inspected_by = {surveyor.party.account.id}::bigint
     where id = {id}
     """)
+}
+
+// ## Copies
+
+// An opening of another vessel, as it was recorded. What was found or repaired there since says
+// nothing of this vessel.
+pub type Original = NewOpening
+
+data Copied is Row {
+  name: Name,
+  kind: Kind,
+  compartment_a: Int,
+  compartment_b: Int,
+  height_mm: Height,
+  condition: Condition,
+}
+
+// `new_ids` has the id of each compartment's copy, by its original's.
+pub fn add_copies(edit tx: Tx, surveyor: Surveyor, originals: [Original], new_ids: Map<Int, Int>) {
+  _ = tx.insert_all(surveyor.openings(), originals.map(it => copy_of(it, new_ids)))
+}
+
+fn copy_of(original: Original, new_ids: Map<Int, Int>) -> Copied {
+  Copied {
+    name: original.name,
+    kind: original.kind,
+    compartment_a: new_ids[original.compartment_a],
+    compartment_b: new_ids[original.compartment_b],
+    height_mm: original.height_mm,
+    condition: original.kind.first_condition(),
+  }
 }

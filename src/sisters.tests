@@ -1,5 +1,7 @@
 // Two vessels with the same owner, surveyor and boatyard. Tui has been surveyed, and Kea is empty.
+import json { Json }
 import ./scenes { Ship }
+import ./trawler
 
 pub data Sisters { tui: Ship, kea: Ship }
 
@@ -18,4 +20,60 @@ pub fn add() -> Sisters {
 
   kea = tui.add_sister("Kea")
   Sisters { tui, kea }
+}
+
+data Listed is Json { id: Int, name: Text }
+
+fn list<T: Json + Owned>(ship: Ship, path: Str) -> List<T> {
+  json.decode<List<T>>(ship.owner.client.get("{ship.url}/{path}").json_at("items"))
+}
+
+// Each compartment's and opening's id, by its name.
+pub fn ids(ship: Ship) -> Map<Text, Int> {
+  Map.of(
+    list<Listed>(ship, "compartments") + list<Listed>(ship, "openings"),
+    it => (it.name, it.id),
+  )
+}
+
+data Room is Json { id: Int, name: Text, essential_machinery: Text? }
+
+data Gap is Json {
+  name: Text,
+  kind: Text,
+  compartment_a: Int,
+  compartment_b: Int,
+  height_mm: Int,
+  condition: Text,
+}
+
+// The survey in order, with names in place of ids.
+pub fn survey(ship: Ship) -> List<Text> {
+  var names = Map<Int, Text>(), lines = List<Text>()
+  for it in list<Room>(ship, "compartments") {
+    names[it.id] = it.name
+    lines.push("{it.name}: {it.essential_machinery else "empty"}")
+  }
+
+  for it in list<Gap>(ship, "openings") {
+    ends = "{names[it.compartment_a]} to {names[it.compartment_b]}"
+    lines.push("{it.name}: {it.condition} {it.kind}, {ends}, at {it.height_mm}")
+  }
+
+  lines
+}
+
+// All that's stored about a vessel, as its owner is shown it.
+pub fn records(ship: Ship) -> List<Text> {
+  ["parties", "compartments", "openings", "repairs", "water"].map(path => {
+    ship.owner.client.get("{ship.url}/{path}").body
+  })
+}
+
+// Each compartment's name and flood height, for a leak in the Hold.
+pub fn flooding(ship: Ship) -> List<Text> {
+  findings = ship.findings(ids(ship)["Hold"])
+  trawler.lines(findings, "compartments", it => {
+    "{findings.text_at("{it}.name")} {findings.json_at("{it}.flood_height_mm")}"
+  })
 }

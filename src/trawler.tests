@@ -41,7 +41,7 @@ pub fn add() -> Trawler {
 // ## Replies in short
 
 // Calls `describe` with the path of each item of a reply's list.
-fn lines(reply: Reply, list: Str, describe: fn(Str) -> Text) -> List<Text> {
+pub fn lines(reply: Reply, list: Str, describe: fn(Str) -> Text) -> List<Text> {
   List.filled_by(reply.int_at("{list}.size"), at => describe("{list}.{at}"))
 }
 
