@@ -11,8 +11,11 @@ import ./compartments
 import ./openings
 
 pub fn add_routes(edit router: http.Router<Bearer>) {
-  router.with_errors(compartments.quote_taken_name, group => {
-    group.change("POST /vessels/:vessel/copy", copy_survey)
+  // Comparing 1,000 names can take 0.1 s, so a slow machine could pass the usual 250 ms limit.
+  router.with(http.Options { cpu: 2s }, slow => {
+    slow.with_errors(compartments.quote_taken_name, group => {
+      group.change("POST /vessels/:vessel/copy", copy_survey)
+    })
   })
 }
 

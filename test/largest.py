@@ -3,7 +3,8 @@
 
 In the first, every compartment is essential, and the lowest paths run the vessel's whole length,
 which makes the largest reply and the most repairs to weigh. In the second, the machinery is as far
-from the leak as it can be, so the plan has the most places to stop the water.
+from the leak as it can be, so the plan has the most places to stop the water. The first is also
+copied to a sister.
 """
 import http.client
 import json
@@ -65,6 +66,55 @@ def add_vessel():
     return url, owner, surveyor
 
 
+def list_all(token, path):
+    page = call(token, "GET", f"{path}?limit=500")
+    items = page["items"]
+    while page.get("next"):
+        page = call(token, "GET", f"{path}?limit=500&after={page['next']}")
+        items += page["items"]
+    return items
+
+
+def with_ids(value, rooms, holes):
+    """Returns a reply with each compartment's and opening's id replaced by its copy's."""
+    if isinstance(value, list):
+        return [with_ids(item, rooms, holes) for item in value]
+    if not isinstance(value, dict):
+        return value
+    ids = {"leak": rooms, "compartment_id": rooms, "into_compartment_id": rooms, "opening_id": holes}
+    return {key: ids[key].get(it) if key in ids else with_ids(it, rooms, holes)
+            for key, it in value.items()}
+
+
+def check_copy(url, owner, surveyor):
+    sister = f"/vessels/{call(owner, 'POST', '/vessels', {'name': 'Sister'}, 201)['id']}"
+    surveyor_id = call(owner, "GET", f"{url}/parties")["items"][1]["id"]
+    call(owner, "PUT", f"{sister}/parties/{surveyor_id}", status=204)
+
+    start = time.monotonic()
+    counts = call(surveyor, "POST", f"{sister}/copy", {"from": int(url.split("/")[-1])})
+    seconds = time.monotonic() - start
+    print(f"POST {sister}/copy: {seconds:.2f} s")
+    assert seconds < 5, "the copy took over 5 seconds"
+    assert counts == {"compartments": COMPARTMENTS, "openings": OPENINGS}
+
+    def new_ids(path):
+        old, new = ([it["id"] for it in list_all(owner, f"{at}/{path}")] for at in (url, sister))
+        assert len(new) == counts[path] and not set(old) & set(new)
+        return dict(zip(old, new))
+
+    rooms, holes = new_ids("compartments"), new_ids("openings")
+    leak = min(rooms)
+    for report in ["findings?leak={}", "ranking?leak={}", "ranking"]:
+        expected = with_ids(call(owner, "GET", f"{url}/{report.format(leak)}"), rooms, holes)
+        assert call(owner, "GET", f"{sister}/{report.format(rooms[leak])}") == expected, report
+
+    hole = dict(name="One more", kind="hole", height_mm=0,
+                compartment_a=rooms[leak], compartment_b=rooms[max(rooms)])
+    for path, body in [("compartments", {"name": "One more"}), ("openings", hole)]:
+        assert call(surveyor, "POST", f"{sister}/{path}", body, 409)["code"] == "over_quota"
+
+
 def check_largest_vessel():
     url, owner, surveyor = add_vessel()
 
@@ -111,6 +161,8 @@ def check_largest_vessel():
     assert rises(f"{url}/ranking?leak={ids[0]}") == dict(zip(chain, beyond))
     overall = {hole: 2 * (n + 1) * beyond[n] for n, hole in enumerate(chain)}
     assert rises(f"{url}/ranking") == overall
+
+    check_copy(url, owner, surveyor)
 
     # Under the high holes there's no way around, so sealing hole n parts it from all beyond it.
     call(surveyor, "PUT", f"{url}/water", {"height_mm": 4_999})
