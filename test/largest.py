@@ -66,6 +66,18 @@ def add_vessel():
     return url, owner, surveyor
 
 
+def insert_holes(url, name, height, ends):
+    """Adds a hole between each pair in `ends`, and returns their ids. A request each is slow."""
+    rows = ",".join(f"({a}, {b})" for a, b in ends)
+    statement = f"""
+        insert into opening
+          (vessel_id, name, kind, compartment_a, compartment_b, height_mm, condition)
+        select {url.split('/')[-1]}, '{name}', 'hole', a, b, {height}, 'open'
+        from (values {rows}) ends (a, b) returning id"""
+    psql = ["psql", "-XAtq", "-v", "ON_ERROR_STOP=1", os.environ["DATABASE_URL"]]
+    return [int(id) for id in subprocess.check_output(psql, input=statement.encode()).split()]
+
+
 def list_all(token, path):
     page = call(token, "GET", f"{path}?limit=500")
     items = page["items"]
@@ -142,8 +154,9 @@ def check_largest_vessel():
     chain = [add_hole(n, n + 1, n) for n in range(COMPARTMENTS - 1)]
     add_hole(0, COMPARTMENTS - 1, 5_000)
     rng = random.Random(1)
-    for _ in range(OPENINGS - COMPARTMENTS):
-        add_hole(*rng.sample(range(COMPARTMENTS), 2), 5_000)
+    ends = [rng.sample(ids, 2) for _ in range(OPENINGS - COMPARTMENTS - 1)]
+    insert_holes(url, "⚓" * 200, 5_000, ends)
+    add_hole(*rng.sample(range(COMPARTMENTS), 2), 5_000)
     add_hole(0, 1, 0, status=409)
 
     found = timed_get(owner, f"{url}/findings?leak={ids[0]}")["compartments"]
@@ -186,10 +199,9 @@ def check_longest_plan():
 
     # `holes[n]` join the nth compartment to the next, counting from 1.
     holes = {}
-    for n in range(1, COMPARTMENTS):
-        hole = dict(name="Hole", kind="hole", height_mm=100,
-                    compartment_a=ids[n - 1], compartment_b=ids[n])
-        holes[n] = [add("openings", **hole) for _ in range(9 if n in (400, 700) else 10)]
+    places = [n for n in range(1, COMPARTMENTS) for _ in range(9 if n in (400, 700) else 10)]
+    for n, hole in zip(places, insert_holes(url, "Hole", 100, [ids[n - 1:n + 1] for n in places])):
+        holes.setdefault(n, []).append(hole)
 
     call(surveyor, "PUT", f"{url}/water", {"height_mm": 100})
     assert get_plan(owner, f"{url}/plan?leak={ids[0]}") == (holes[400], ids[1:400])
