@@ -1137,6 +1137,112 @@ test "stored twins aren't copied until one has been renamed" {
   })
 }
 
+test "of two surveyors who copy to one sister at once, one is refused" {
+  with_server(() => {
+    Sisters { tui, kea } = sisters.add()
+    other = kea.with_another_surveyor()
+    tui.engage(other.surveyor)
+    outcomes = race(() => kea.copy_from(tui.id()), () => other.copy_from(tui.id()))
+    expect outcomes.sorted() == ["200", "409 survey_exists"]
+    expect sisters.survey(kea) == sisters.survey(tui)
+  })
+}
+
+test "a copy doesn't land on a compartment that's recorded at the same time" {
+  with_server(() => {
+    Sisters { tui, kea } = sisters.add()
+    other = kea.with_another_surveyor()
+    outcomes = race(() => kea.copy_from(tui.id()), () => other.record_compartment("hold"))
+    if outcomes[0] == "200" {
+      expect outcomes[1] == "409 name_taken" and sisters.survey(kea) == sisters.survey(tui)
+    } else {
+      expect outcomes == ["409 survey_exists", "201"] and sisters.survey(kea) == ["hold: empty"]
+    }
+  })
+}
+
+test "two vessels can be copied to each other at once" {
+  with_server(() => {
+    tui = add_ship("Tui")
+    kea = tui.add_sister("Kea").with_another_surveyor()
+    tui.engage(kea.surveyor)
+    expect race(() => tui.copy_from(kea.id()), () => kea.copy_from(tui.id())) == ["200", "200"]
+  })
+}
+
+// The database is slow, so that as the delay grows, `work` falls between each two statements.
+fn copy_during(kea: Ship, tui: Ship, delay: Duration, work: concurrent fn()) -> Int {
+  scenarios.set_peer("sql", :slow(20ms))
+  (status, _) = tasks.all(
+    () => {
+      scenarios.wait(300ms)
+      kea.copy_from(tui.id()).status()
+    },
+    () => {
+      scenarios.wait(delay)
+      work()
+    },
+  )
+
+  scenarios.set_peer("sql", :ok)
+  status
+}
+
+test "a copy is of one moment, even if the first vessel changes meanwhile" {
+  set_time_limit(5m)
+  with_server(() => {
+    tui = sisters.add().tui
+    var had_change = Set<Bool>()
+    for step in 0..40 {
+      (kea, before) = (tui.add_sister("Kea"), sisters.survey(tui))
+      status = copy_during(kea, tui, 20ms * step, () => {
+        expect is_accepted([
+          "update compartment set name = name || '+'",
+          "update opening set height_mm = height_mm + 1",
+        ])
+      })
+
+      copied = sisters.survey(kea)
+      expect status == 200 and (copied == before or copied == sisters.survey(tui))
+      had_change.add(copied != before)
+    }
+
+    expect had_change.size == 2
+  })
+}
+
+test "a surveyor who's dismissed from the first vessel meanwhile copies all of it, or gets 404" {
+  set_time_limit(5m)
+  with_server(() => {
+    tui = sisters.add().tui
+    var statuses = Set<Int>()
+    for step in 0..40 {
+      kea = tui.add_sister("Kea")
+      tui.engage(tui.surveyor)
+      status = copy_during(kea, tui, 20ms * step, () => {
+        expect tui.owner.client.delete("{tui.url}/parties/{tui.surveyor.id}").status() == 204
+      })
+
+      expect sisters.survey(kea) == if status == 200 { sisters.survey(tui) } else { [] }
+      statuses.add(status)
+    }
+
+    expect statuses == Set.of([200, 404])
+  })
+}
+
+test "a crash during a copy leaves all of it or none, and the first vessel as it was" {
+  set_time_limit(5m)
+  with_server(() => {
+    Sisters { tui, kea } = sisters.add()
+    before = sisters.records(tui)
+    reply = simulate(() => kea.copy_from(tui.id()))
+    copied = sisters.survey(kea)
+    expect copied == sisters.survey(tui) or (copied.is_empty() and reply.end is not :status(200))
+    expect sisters.records(tui) == before
+  })
+}
+
 // ## Against a model
 
 type Turns = List<Turn> where 12 <= it.size <= 30
