@@ -3,6 +3,7 @@
 import json { Json }
 import ./model
 import ./scenes { Ship }
+import ./sisters
 import ./survey { Condition, Kind, Opening, Verdict }
 
 // With so few of each, actions keep coming back to the same opening, and heights often tie.
@@ -58,18 +59,48 @@ pub fn play(turns: [Turn]) {
     played.act(action)
   }
 
-  for turn in turns {
-    played.act(turn.action)
-    played.expect_conditions()
-    played.expect_findings(rooms[turn.leak])
-    played.expect_ranking(rooms[turn.leak])
-    played.expect_plan(rooms[turn.leak], none)
-  }
-
+  played.take_turns(turns)
   for leak in rooms { played.expect_findings(leak) }
   played.expect_ranking(none)
   played.expect_plan(none, none)
   for leak in rooms { played.expect_plan(leak, 200) }
+
+  // Whatever state the survey has reached, work goes on in a copy of it.
+  before = sisters.records(ship)
+  var sister = played.copy_to_sister()
+  sister.expect_conditions()
+  sister.take_turns(turns.first_items(4))
+  expect sisters.records(ship) == before
+}
+
+fn Played.take_turns(edit self, turns: [Turn]) {
+  for turn in turns {
+    @act(turn.action)
+    @expect_conditions()
+    @expect_findings(@rooms[turn.leak])
+    @expect_ranking(@rooms[turn.leak])
+    @expect_plan(@rooms[turn.leak], none)
+  }
+}
+
+// Only the new ids are taken from the server.
+fn Played.copy_to_sister(self) -> Played {
+  ship = @ship.add_sister("Weka")
+  reply = ship.copy_from(@ship.id())
+  expect reply.int_at("compartments") == @rooms.size and reply.int_at("openings") == @openings.size
+
+  (rooms, ids) = (sisters.ids_in(ship, "compartments"), sisters.ids_in(ship, "openings"))
+  new_room = Map.of_pairs(List.filled_by(room_count, at => (@rooms[at], rooms[at])))
+  var sister = Played { ship, rooms, essential: Set.of(@essential.map(id => new_room[id])) }
+  for at, it in @openings {
+    (a, b, is_door) = (new_room[it.compartment_a], new_room[it.compartment_b], @doors.has(it.id))
+    sister.openings.push(
+      model.opening(ids[at], a, b, it.height_mm, if is_door { :uninspected } else { :open })
+    )
+    if is_door { sister.doors.add(ids[at]) }
+  }
+
+  sister
 }
 
 // ## The actions

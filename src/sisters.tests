@@ -28,6 +28,8 @@ fn list<T: Json + Owned>(ship: Ship, path: Str) -> List<T> {
   json.decode<List<T>>(ship.owner.client.get("{ship.url}/{path}").json_at("items"))
 }
 
+pub fn ids_in(ship: Ship, path: Str) -> List<Int> { list<Listed>(ship, path).map(it => it.id) }
+
 // Each compartment's and opening's id, by its name.
 pub fn ids(ship: Ship) -> Map<Text, Int> {
   Map.of(
