@@ -85,6 +85,13 @@ pub data Original is Json { id: Int, name: Name, essential_machinery: Name? }
 // Returns each copy's id, by its original's. The surveyor's vessel has to be empty, since the names
 // are only checked against each other.
 pub fn add_copies(edit tx: Tx, surveyor: Surveyor, originals: [Original]) -> Map<Int, Int> {
+  // The names that are saved are exactly those that were checked.
+  claim before Tx.insert_all<Compartments, sql.OneOwner, Details>(_, _, copies, _) {
+    check_no_twins(originals) returned _
+      and copies.size == originals.size
+      and every at in 0..copies.size { copies[at].name == originals[at].name }
+  }
+
   check_no_twins(originals)
   _ = tx.insert_all(
     surveyor.compartments(),

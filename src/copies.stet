@@ -23,6 +23,15 @@ data Source is Json { from: Int }
 data Counts is Json { compartments: Int, openings: Int }
 
 fn copy_survey(surveyor: Surveyor, edit tx: Tx, vessel: Int, source: Source) -> Counts {
+  // Nothing is copied until the sister has been found empty.
+  claim before compartments.add_copies(_, _, _) { has_begun returned false }
+  claim before openings.add_copies(_, _, _, _) { has_begun returned false }
+
+  // If either half fails, so does the request, and its transaction is rolled back.
+  claim if succeeds {
+    compartments.add_copies returned _ and openings.add_copies returned _
+  }
+
   if source.from == vessel { fail error.bad_request("a vessel can't be copied to itself") }
 
   first = surveyor.party_to(edit tx, source.from)

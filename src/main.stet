@@ -52,6 +52,10 @@ claim never uses access.Surveyor.compartments except [
   compartments.remove,
 ]
 
+// Copies are only added by the handler that checks for a survey that's already begun.
+claim never uses compartments.add_copies except [copies.copy_survey]
+claim never uses openings.add_copies except [copies.copy_survey]
+
 // Only these get the water height to write.
 claim never uses access.Surveyor.water except [water.set, water.clear]
 

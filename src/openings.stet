@@ -136,6 +136,26 @@ data Copied is Row {
 
 // `new_ids` has the id of each compartment's copy, by its original's.
 pub fn add_copies(edit tx: Tx, surveyor: Surveyor, originals: [Original], new_ids: Map<Int, Int>) {
+  // Nobody has inspected or repaired a copy, so none keeps water out.
+  claim before Tx.insert_all<Openings, sql.OneOwner, Copied>(_, _, copies, _) {
+    every it in copies { it.condition is not :watertight }
+  }
+
+  // Each opening is copied once, in order, and joins the copies of its compartments.
+  claim before Tx.insert_all<Openings, sql.OneOwner, Copied>(_, _, copies, _) {
+    copies.size == originals.size and every at in 0..copies.size {
+      copies[at].name == originals[at].name
+        and copies[at].kind == originals[at].kind
+        and copies[at].height_mm == originals[at].height_mm
+        and new_ids.get(originals[at].compartment_a) == copies[at].compartment_a
+        and new_ids.get(originals[at].compartment_b) == copies[at].compartment_b
+    }
+  }
+
+  claim if succeeds {
+    Tx.insert_all<Openings, sql.OneOwner, Copied>.calls.size == 1
+  }
+
   _ = tx.insert_all(surveyor.openings(), originals.map(it => copy_of(it, new_ids)))
 }
 
