@@ -58,8 +58,8 @@
 - A door that was found open is a `repair` in a plan, though an inspection can still close it.
 - A surveyor can only copy a vessel that they're engaged for, though its owner may differ from the
   sister's. Any other `from` gets the same 404 as one that doesn't exist (rule 6).
-- A copy is of the first vessel as it stood at one moment, with its corrections. Work on that vessel
-  doesn't wait for the copy.
+- A copy is of the first vessel as it stood at one moment, with its corrections. Other people's
+  work on that vessel doesn't wait for the copy.
 - A copied door is uninspected even if its original was found open, so a plan asks to inspect it.
 - An account has one role for good, and a vessel one owner. An admin sees no vessel, but can issue
   any account's token.

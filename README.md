@@ -12,7 +12,7 @@ With Postgres 14 or later installed, `ADMIN_TOKEN=choose-a-long-secret stet run`
 DATABASE_URL, ADMIN_TOKEN (16 bytes or more), HOST, PORT and HOSTS (the names that it answers to),
 and creates its own tables.
 
-While it runs on a new database, this surveys a small vessel and repairs it:
+While it runs on a new database, this surveys a small vessel, repairs it and copies its survey:
 
 ```sh
 api() { curl -s -X "$2" "127.0.0.1:8080$3" -H "Authorization: Bearer $1" ${4:+--json "$4"}; echo; }
@@ -40,6 +40,11 @@ api $yard POST /vessels/1/repairs '{"opening_id":1,"description":"Fitted a gland
 api $surveyor POST /vessels/1/repairs/1/verify
 api $owner GET '/vessels/1/findings?leak=1'  # Now it floods at 1500 mm, by the uninspected door.
 api $owner GET '/vessels/1/plan?leak=1'      # So one job is left.
+
+api $owner POST /vessels '{"name":"Kea"}'
+api $owner PUT /vessels/2/parties/3
+api $surveyor POST /vessels/2/copy '{"from":1}'  # {"compartments":2,"openings":2}
+api $owner GET '/vessels/2/findings?leak=3'      # Kea hasn't been repaired, so it floods at 400 mm.
 ```
 
 That last plan is:
@@ -69,6 +74,7 @@ The rest are under `/vessels/:vessel`. A *party* is its owner, or anyone they've
 | `POST /openings` | surveyor | `name`, `kind` (`hole` or `door`), `compartment_a`, `compartment_b`, `height_mm` |
 | `PATCH`, `DELETE /openings/:id` | surveyor | `name`, `height_mm` |
 | `POST /openings/:id/inspection` | surveyor | `found` (`open` or `watertight`) |
+| `POST /copy` | surveyor | `from`, the id of the vessel to copy |
 | `PUT`, `DELETE /water` | surveyor | To set it, `height_mm` |
 | `POST /repairs` | boatyard | `opening_id`, `description` |
 | `POST /repairs/:id/verify`, `/repairs/:id/reject` | surveyor | To reject, `because` |
@@ -94,6 +100,16 @@ One room under two different names, such as "Hold" and "Fish hold", can't be not
 openings are split between them, the findings and the plan miss the paths through it. The same goes
 for twins that are already stored, such as "Hold" and "Hold ". They stay as two compartments, and
 can be corrected, but any new name has to obey the rule.
+
+**A copy** starts a sister vessel's survey from another's. The sister gets every compartment and
+opening, in the same order and under new ids, and the reply counts the `compartments` and
+`openings`. Its holes start as open and its doors as uninspected, whatever was found or repaired in
+the first vessel. It gets no repairs, and keeps its own name, parties and water height. The sister's
+surveyor is refused for the first of these that applies, and nothing is saved:
+- 400 if `from` is missing, isn't a whole number that fits in 64 bits, or is the sister itself
+- 404 if it isn't a vessel that they're engaged for
+- 409 `survey_exists` if the sister has a compartment
+- 409 `name_taken` if the first vessel has stored twins. The message says which, so rename one.
 
 **The water height** is the highest that water could stand inside the vessel, as its surveyor
 judges. Water passes an opening that's at or below it. `/water` gives its `height_mm`, `set_by` and
@@ -133,6 +149,8 @@ compartments that still flood.
   may choose other openings.
 - **No repair is partial.** A verified repair seals its opening. If a yard only raises a sill, the
   surveyor rejects the repair and corrects the opening's height.
+- **A copy only knows the first vessel.** A hole that's only in the sister is missing from its
+  findings until a surveyor records it, and nothing marks a survey as copied.
 - **Ids have gaps,** since they come from counters that all vessels share. A gap shows how many
   compartments, openings or repairs were added elsewhere, but not to which vessel, or what they say.
 - **An account's rate of requests and a vessel's repairs are unlimited.** The largest findings are
@@ -173,14 +191,19 @@ whenever it returns:
 **Proved of the routes:**
 - The function that sets an opening's condition is only called by an inspection of that opening,
   with what the surveyor found, or in the transaction that verifies a repair of it.
-- Apart from recording, correcting and removing an opening, nothing else uses the surveyor's right
-  to write one. So reporting or rejecting a repair doesn't, for a door or a hole.
+- Apart from recording, copying, correcting and removing an opening, nothing else uses the
+  surveyor's right to write one. So reporting or rejecting a repair doesn't, for a door or a hole.
 - The record that a correction saves has the condition that it read.
 - Only setting and clearing the water height use the surveyor's right to write it.
 - The findings and the ranking don't use a party's right to read repairs.
 - Recording a compartment only succeeds if its name has been through the check for a taken name. A
-  correction only saves a name that has too, or exactly the one that it read. Apart from removing a
-  compartment, nothing else uses the surveyor's right to write one. The check itself is only tested.
+  correction only saves a name that has too, or exactly the one that it read. A copy only saves
+  names that have been through the check for twins. Apart from removing a compartment, nothing else
+  uses the surveyor's right to write one. The checks themselves are only tested.
+- A copy adds no compartment or opening until the check for a survey that's begun has found none,
+  and it fails if adding either does. That check is only tested.
+- A copy saves each opening that it read once, in order, with the same name, kind and height, and
+  none as watertight. Matching each compartment to its copy's id is only tested.
 
 **Where the proofs stop.** The first three begin once the survey, the water height and any waiting
 repairs have been read, and end before the reply is written. They don't rule out a panic or a time
@@ -208,11 +231,15 @@ reached every vessel's rows.
   that stored twins keep their findings and ranking.
 - That writes to a vessel take turns, by races between two surveyors: for a name, for the last
   compartment, over an opening's compartment, and over a repair, an inspection or the water height.
-- A crash during a verification.
+- A crash during a verification or a copy, which is saved whole or not at all.
+- That a copy has the first vessel's survey as it was at one moment, and that neither the copy nor
+  later work changes the other vessel. Each drawn run ends with a copy, and goes on in the sister.
+  Copies also race each other, a new compartment, a change to the first vessel and a dismissal.
 - Who may see and change what, on every route, and that no reply to an outsider depends on what a
   survey says. That leaves out how long a reply takes, and the gaps between ids (see Limits).
 - That each account has one working token, that no route serves one that was replaced while the
   request was on its way, and that nothing is saved under it afterward.
 - The largest vessel, whose findings and ranking each take about 0.1 s, and its plan under that. The
   test allows a plan 2 seconds. Checking a name against its 1,000 compartments takes about 10 ms, or
-  0.1 s if their names are built to be slow to compare.
+  0.1 s if their names are built to be slow to compare. Copying it takes under a second, and the
+  test allows 5. That test needs `psql` on the PATH.
