@@ -180,37 +180,42 @@ whenever it returns:
 - Once all its openings are watertight, no leak that it covers reaches essential machinery in
   another compartment at its water height.
 - No other set of openings that would do so needs fewer repairs, or as many repairs and fewer jobs.
-  For a named leak, one that ties on both floods every compartment that this plan does.
+  For a named leak, no set that ties on both keeps a compartment dry that this plan lets flood.
 - `still_floods` has exactly the other compartments that the leak would then flood.
 - Each job shows its opening as recorded, with the right `job`. The lowest comes first, and then the
   earlier record.
-- For a named leak, those rest on a check that's made on every call. A library searches for the
-  place to stop the water, and the proof is that any answer which passes the check is the best. That
-  the library's answer always passes is only tested. One that didn't would get a 500.
 
-**Proved of the routes:**
-- The function that sets an opening's condition is only called by an inspection of that opening,
-  with what the surveyor found, or in the transaction that verifies a repair of it.
-- Apart from recording, copying, correcting and removing an opening, nothing else uses the
-  surveyor's right to write one. So reporting or rejecting a repair doesn't, for a door or a hole.
-- The record that a correction saves has the condition that it read.
-- Only setting and clearing the water height use the surveyor's right to write it.
-- The findings and the ranking don't use a party's right to read repairs.
-- Recording a compartment only succeeds if its name has been through the check for a taken name. A
-  correction only saves a name that has too, or exactly the one that it read. A copy only saves
-  names that have been through the check for twins. Apart from removing a compartment, nothing else
-  uses the surveyor's right to write one. The checks themselves are only tested.
-- A copy adds no compartment or opening until the check for a survey that's begun has found none,
-  and it fails if adding either does. That check is only tested.
-- A copy saves each opening that it read once, in order, with the same name, kind and height, and
-  none as watertight. Matching each compartment to its copy's id is only tested.
+For a named leak, a library searches for where to stop the water, and its answer is checked on every
+call. What's proved is that an answer which passes gives such a plan. That it always passes is only
+tested, and one that didn't would get a 500.
 
-**Where the proofs stop.** The first three begin once the survey, the water height and any waiting
-repairs have been read, and end before the reply is written. They don't rule out a panic or a time
-limit, which gets a 500 and no answer. The last knows which functions are called, but not what their
-SQL does, or which path leads to which handler. It lists the functions in src/access.stet that may
-write one vessel's rows, but trusts each to name the right table, and wouldn't cover a new one that
-reached every vessel's rows.
+**Proved of the routes,** as to which steps they take, but not what each step's SQL does:
+- Only inspecting an opening, or verifying its repair, takes the step that sets its condition. An
+  inspection sets what the surveyor found.
+- The only other steps that write an opening are recording, correcting, copying and removing it. A
+  correction keeps its condition, and reporting or rejecting a repair doesn't write it at all.
+- Only the steps that set and clear the water height write it.
+- The findings and the ranking don't read repairs.
+- The only steps that write a compartment are recording, correcting, copying and removing it. A new
+  or changed name goes through the check for a taken name, and a copy's names through the check for
+  twins.
+- A copy adds nothing until it has passed the check that the sister is empty. It fails if adding
+  either its compartments or its openings does.
+- No copied opening starts as watertight.
+- The step that saves a copy's openings keeps all that it's given, in order, with the same names,
+  kinds and heights. That the sister gets each of the first vessel's openings exactly once is only
+  tested.
+
+**Where the proofs stop.**
+- The findings, the ranking and the plan are proved for what they're given. Reading the survey,
+  handing it over whole with the right leak and water height, and writing the reply are only tested.
+- No proof rules out a panic or a time limit, which gets a 500 and no answer.
+- The checks for a taken name, for twins and for an empty sister are proved to be made. That they
+  give the right answer is only tested.
+- The proofs don't rule out every extra step in a route. For example, it's only tested that a copy
+  leaves the sister's water height alone. Nor do they say which URL leads to which route.
+- The routes' proofs trust src/access.stet to name the right tables, and wouldn't cover a new
+  function there that reached every vessel's rows.
 
 **Checked as it runs:**
 - By the database, at each commit: a hole only becomes watertight in the transaction that verifies a
@@ -232,6 +237,8 @@ reached every vessel's rows.
 - That writes to a vessel take turns, by races between two surveyors: for a name, for the last
   compartment, over an opening's compartment, and over a repair, an inspection or the water height.
 - A crash during a verification or a copy, which is saved whole or not at all.
+- That a copy has every compartment, with its essential machinery, and that each copied opening
+  joins the right two.
 - That a copy has the first vessel's survey as it was at one moment, and that neither the copy nor
   later work changes the other vessel. Each drawn run ends with a copy, and goes on in the sister.
   Copies also race each other, a new compartment, a change to the first vessel and a dismissal.
