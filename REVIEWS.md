@@ -45,3 +45,45 @@ Each of these follows from README.md or NOTES.md, but could hurt a user. The wor
 7. **Should one account's requests be limited?** While a surveyor sent 80 of the largest copies at
    once, another account's small read took up to 1.8 s. Twelve copies got 503, and saved nothing.
    250 unread requests for the largest findings held up no other account that I tried.
+
+## 2027-01-08, at eb591ef
+**No bug found.** The code is as in the review above, so I looked where that one didn't.
+
+### What I tried
+All of it was against the running server, on a real Postgres.
+- **A failing database.** I cut its connections at random during 640 writes and 320 reports, and
+  retried each write under its key. Each was saved once, including 17 whose first try was saved but
+  got an error. No report was wrong, and the server recovered by itself from a full outage.
+- **Reading during work.** 30,000 rankings and plans on two servers, while 11,700 writes added and
+  removed compartments, doors and repairs. Also paging while each page's last row was removed.
+- **Writes that wait their turn.** A verification behind a dismissal, behind its opening's removal,
+  and while its token was replaced. Twelve requests at once for an owner's last five vessels.
+- **Older data.** A survey with twins and repairs, recorded by the build at e8ce803, kept its
+  findings and ranking through an upgrade, and through a dump and restore.
+- **Slow cases.** Seven of the largest vessels, shaped to slow the searches: each report took under
+  0.3 s. The largest copy took at most 1.1 s, with a million openings stored or with Postgres's
+  statistics out of date. Twelve callers at once each got all 34 MB of the largest findings.
+- **Corrections and repeats.** Empty, null and forbidden fields in a `PATCH`. One key from two
+  surveyors, a key reused for another request, and a repeat after the work was undone. Ids spelled
+  as `01` or `+1`, and a copy of names such as `NULL`, `\N` and `{a,b}`.
+
+### For the owner to decide
+These go on from the seven above. None breaks a stated rule, but each could hurt a user. The worst
+is first.
+
+8. **Should a verification with a body be refused?** A yard reported "Raised the sill to 600 mm" for
+   a 400 mm hole, and the surveyor verified it with `{"height_mm":600}`. That got 200, the body was
+   ignored and the hole was sealed. With water at 1,000 mm, the engine is now called dry and the
+   plan is empty. A body of `{"because":"still leaks","found":"open"}` seals a hole too.
+9. **Should a correction leave a record?** A surveyor changed the only hole into the engine room
+   from 400 mm to 4,000 mm, as one extra zero would. With water at 1,000 mm, the plan became empty.
+   The opening doesn't show the owner that it was changed, by whom, or from what.
+10. **Should an unfinished survey look different from a safe vessel?** A vessel with nothing recorded
+    gets a plan with no jobs. A leak in a compartment whose openings haven't been recorded yet
+    leaves every other one dry.
+11. **Should a leak's own machinery be mentioned?** For a leak in the engine room, the plan has no
+    jobs, and neither it nor the findings mention the engine.
+12. **Should two surveyors be able to have the same name?** The directory listed two called "Sam",
+    who differ only by id. An owner who picks the wrong one lets a stranger change the survey.
+13. **Should a mistaken verification be withdrawable?** An inspection reopens the hole, but the
+    repair stays `verified`, and the opening can never be removed, even if it was recorded in error.
