@@ -458,6 +458,20 @@ fn engine_floods_at(ship: Ship, leak: Int) -> Text {
   ship.findings(leak).json_at("compartments.0.flood_height_mm")
 }
 
+// A cable hole at 400 mm and a door at 1,500 mm join its two rooms, and the water is at 1,000 mm.
+data Launch { ship: Ship, hold: Int, engine: Int, hole: Int, door: Int }
+
+fn add_launch() -> Launch {
+  ship = add_ship("Tui")
+  (hold, engine) = (ship.add_compartment("Hold"), ship.add_compartment("Engine room", "Engine"))
+  hole = ship.record_opening("hole", hold, engine, 400, "Cable hole").int_at("id")
+  door = ship.record_opening("door", hold, engine, 1_500, "Aft door").int_at("id")
+  expect ship.set_water(1_000).status() == 200
+  Launch { ship, hold, engine, hole, door }
+}
+
+fn jobs_for(ship: Ship, leak: Int) -> List<Text> { trawler.jobs(ship.plan("leak={leak}")) }
+
 test "a repair changes the findings only once a surveyor verifies it" {
   with_server(() => {
     HoledShip { ship, hold, hole } = add_holed_ship(each("hole", "door"))
@@ -1240,6 +1254,37 @@ test "a crash during a copy leaves all of it or none, and the first vessel as it
     copied = sisters.survey(kea)
     expect copied == sisters.survey(tui) or (copied.is_empty() and reply.end is not :status(200))
     expect sisters.records(tui) == before
+  })
+}
+
+// ## What a route doesn't take
+
+test "a verification with a body is refused, and seals nothing" {
+  with_server(() => {
+    Launch { ship, hold, hole, .. } = add_launch()
+    url = "{ship.url}/repairs/{ship.report_repair(hole).int_at("id")}/verify"
+    for body in [`{"height_mm":600}`, `{"because":"still leaks"}`, "nonsense"] {
+      expect ship.surveyor.client.post(url, body).status() == 400
+    }
+
+    expect ship.repair_statuses() == ["reported"]
+    expect engine_floods_at(ship, hold) == "400" and jobs_for(ship, hold) == ["verify Cable hole"]
+    expect ship.owner.client.post(url, `{"height_mm":600}`).status() == 403
+
+    expect ship.surveyor.client.post(url, `{}`).status() == 200
+    expect engine_floods_at(ship, hold) == "1500" and jobs_for(ship, hold) == []
+  })
+}
+
+test "a body stops a surveyor from being engaged, and the water height from being cleared" {
+  with_server(() => {
+    (ship, kim) = (add_launch().ship, add_person("kim", "surveyor"))
+    (party, water) = ("{ship.url}/parties/{kim.id}", "{ship.url}/water")
+    expect ship.owner.client.put(party, `{"read_only":true}`).status() == 400
+    expect kim.client.get(water).status() == 404
+    expect ship.surveyor.client.call("DELETE", water, `{"height_mm":5}`).status() == 400
+    expect ship.water().int_at("height_mm") == 1_000
+    expect ship.owner.client.put(party, "").status() == 204 and ship.clear_water().status() == 204
   })
 }
 

@@ -177,6 +177,14 @@ pub fn Ship.reject(self, repair: Int) -> Reply {
   @surveyor.client.post("{@url}/repairs/{repair}/reject", `{"because":"It weeps"}`)
 }
 
+pub fn Ship.repairs(self) -> Reply { @owner.client.get("{@url}/repairs") }
+
+data Reported is Json { status: Text }
+
+pub fn Ship.repair_statuses(self) -> List<Text> {
+  json.decode<List<Reported>>(@repairs().json_at("items")).map(it => it.status)
+}
+
 pub fn Ship.set_water(self, height_mm: Int) -> Reply {
   @surveyor.client.put("{@url}/water", json.object().put("height_mm", height_mm).finish())
 }
