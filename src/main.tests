@@ -1288,6 +1288,55 @@ test "a body stops a surveyor from being engaged, and the water height from bein
   })
 }
 
+data Route { method: Text, path: Text }
+
+// Every route that needs a token, including any that's added later. Each id in its path is 1.
+fn signed_in_routes() -> List<Route> {
+  served = scenarios.served_routes().filter(((_, pattern)) => pattern != "/healthz")
+  expect not served.is_empty()
+  served.map(((method, pattern)) => {
+    Route { method, path: scenarios.fill_in_path(pattern, ["1"])[0] }
+  })
+}
+
+// Someone who may call the route.
+fn Route.caller(self, ship: Ship) -> scenarios.TestClient {
+  if @path.starts_with("/accounts") { return admin() }
+  if @method == "GET" or @path == "/vessels" or @path.contains("/parties") {
+    return ship.owner.client
+  }
+
+  if @path.ends_with("/repairs") { ship.yard.client } else { ship.surveyor.client }
+}
+
+fn stored_rows() -> Text {
+  rows = test_db.rows("""
+    select it::text from account it union all select it::text from vessel it
+    union all select it::text from party it union all select it::text from compartment it
+    union all select it::text from opening it union all select it::text from repair it
+    union all select it::text from water_height it order by 1
+    """)
+  "{rows}"
+}
+
+test "every route refuses a body that it doesn't take, and saves nothing" {
+  with_server(() => {
+    Launch { ship, hole, .. } = add_launch()
+    _ = ship.report_repair(hole)
+    before = stored_rows()
+    for body in [`{"extra":1}`, `{"extra":null}`, "nonsense", "[]", "null", "0", " ", `{}{}`] {
+      let_in = signed_in_routes().filter(route => {
+        query = if route.path.ends_with("/findings") { "?leak=1" } else { "" }
+        route.caller(ship).call(route.method, route.path + query, body).status() != 400
+      })
+
+      expect let_in.map(route => "{route.method} {route.path}") == []
+    }
+
+    expect stored_rows() == before
+  })
+}
+
 // ## Against a model
 
 type Turns = List<Turn> where 12 <= it.size <= 30
@@ -1385,16 +1434,11 @@ test "no route serves a token that was replaced while its request was on the way
   with_server(() => {
     HoledShip { ship, .. } = add_holed_ship()
     kim = add_person("kim", "admin")
-    routes = scenarios.served_routes().filter(((_, pattern)) => pattern != "/healthz")
-    expect not routes.is_empty()
-
     var let_in = List<Text>()
-    for (method, pattern) in routes {
-      id = if pattern.starts_with("/accounts") { kim.id } else { ship.surveyor.id }
-      for path in scenarios.fill_in_path(pattern, ["1"]) {
-        status = send_as_token_is_replaced(scenes.sign_in("thief", id), method, path)
-        if status != 401 { let_in.push("{method} {path}") }
-      }
+    for Route { method, path } in signed_in_routes() {
+      id = if path.starts_with("/accounts") { kim.id } else { ship.surveyor.id }
+      status = send_as_token_is_replaced(scenes.sign_in("thief", id), method, path)
+      if status != 401 { let_in.push("{method} {path}") }
     }
 
     expect let_in == []
