@@ -29,6 +29,7 @@
 13. A copy is saved whole or not at all, and never on top of a survey that's already begun.
 14. Copying changes nothing in the first vessel, and later work on either vessel changes nothing in
     the other.
+15. A request with a body that its route doesn't take is refused, and saves nothing.
 
 ## Other rules
 - Water passes both ways through an opening, at its height exactly. The sea isn't a compartment, and

@@ -85,6 +85,9 @@ The rest are under `/vessels/:vessel`. A *party* is its owner, or anyone they've
 A list has up to 500 `items`. To get the rest, pass its `next` as `?after=`. A write that's sent
 again with the same `Idempotency-Key` header is only done once, apart from replacing a token.
 
+**A route that takes no body** gives 400 for one, unless it's empty or an empty JSON object. That
+comes after any 401, 403 or 404 for who is calling, and doesn't apply to `/healthz`.
+
 **A compartment's name** has to differ from the others in its vessel. Two names are the same if they
 differ only in:
 - upper and lower case

@@ -8,6 +8,7 @@ import server/http { Created }
 import server/row
 import server/verbs { Verbs }
 import ./access { Admin, Bearer, Profile, Role }
+import ./inputs { NoBody }
 import ./limits { Name, Paging }
 
 pub fn add_routes(edit router: http.Router<Bearer>) {
@@ -18,7 +19,7 @@ pub fn add_routes(edit router: http.Router<Bearer>) {
   router.change("POST /accounts/:id/token", replace_token, key: :ignored)
 }
 
-fn list_accounts(admin: Admin, paging: Paging) -> Page<Profile> {
+fn list_accounts(admin: Admin, paging: Paging, _: NoBody) -> Page<Profile> {
   db.page<Profile>(admin.accounts(), "id", paging.page())
 }
 
@@ -34,7 +35,7 @@ fn add_account(admin: Admin, edit tx: Tx, new: NewAccount) -> Created<Added> {
 }
 
 // The account's last token stops working.
-fn replace_token(admin: Admin, edit tx: Tx, id: Int) -> http.Response {
+fn replace_token(admin: Admin, edit tx: Tx, id: Int, _: NoBody) -> http.Response {
   if id == access.first_admin_id {
     fail error.conflict("change ADMIN_TOKEN to replace that token", code: "token_is_a_setting")
   }

@@ -9,6 +9,7 @@ import server/row
 import server/row_ids { Id }
 import server/verbs { Verbs }
 import ./access { Bearer, Compartments, Party, Surveyor }
+import ./inputs { NoBody }
 import ./limits { Name, Paging }
 
 pub fn add_routes(edit router: http.Router<Bearer>) {
@@ -26,7 +27,7 @@ Recorded is Json { writes_null = true }
 
 data Details is Json, Row { name: Name, essential_machinery: Name? }
 
-fn list(party: Party, edit tx: Tx, paging: Paging) -> Page<Recorded> {
+fn list(party: Party, edit tx: Tx, paging: Paging, _: NoBody) -> Page<Recorded> {
   tx.page<Recorded>(party.compartments(), "id", paging.page())
 }
 
@@ -66,7 +67,7 @@ fn correct(surveyor: Surveyor, edit tx: Tx, id: Int, patch: http.Patch<Details>)
   after
 }
 
-fn remove(surveyor: Surveyor, edit tx: Tx, id: Int) {
+fn remove(surveyor: Surveyor, edit tx: Tx, id: Int, _: NoBody) {
   opening = tx.one<Int>("""
     select id from {surveyor.party.openings()} where {id} in (compartment_a, compartment_b) limit 1
     """)

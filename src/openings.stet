@@ -8,6 +8,7 @@ import server/row
 import server/row_ids { Id }
 import server/verbs { Verbs }
 import ./access { Bearer, Openings, Party, Surveyor }
+import ./inputs { NoBody }
 import ./limits { Name, Paging }
 import ./survey { Condition, Height, Kind, Verdict }
 
@@ -33,7 +34,7 @@ data Recorded is Row {
 
 Recorded is Json { writes_null = true }
 
-fn list(party: Party, edit tx: Tx, paging: Paging) -> Page<Recorded> {
+fn list(party: Party, edit tx: Tx, paging: Paging, _: NoBody) -> Page<Recorded> {
   tx.page<Recorded>(party.openings(), "id", paging.page())
 }
 
@@ -85,7 +86,7 @@ fn correct(surveyor: Surveyor, edit tx: Tx, id: Int, patch: http.Patch<Correctio
 
 // This is for an opening that was recorded by mistake. Its repairs go with it, and the database
 // refuses if one of them was verified.
-fn remove(surveyor: Surveyor, edit tx: Tx, id: Int) {
+fn remove(surveyor: Surveyor, edit tx: Tx, id: Int, _: NoBody) {
   tx.must_change("delete from {surveyor.openings()} where id = {id}")
 }
 

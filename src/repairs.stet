@@ -9,6 +9,7 @@ import server/row
 import server/row_ids { Id }
 import server/verbs { Verbs }
 import ./access { Bearer, Boatyard, Party, Repairs, Surveyor }
+import ./inputs { NoBody }
 import ./limits { Paging, Remarks }
 import ./openings
 import ./survey { Opening }
@@ -40,7 +41,7 @@ Repair is Json { writes_null = true }
 
 data Filter is http.Query { status: Status? = none }
 
-fn list(party: Party, edit tx: Tx, filter: Filter, paging: Paging) -> Page<Repair> {
+fn list(party: Party, edit tx: Tx, filter: Filter, paging: Paging, _: NoBody) -> Page<Repair> {
   var rows = party.repairs()
   if filter.status is some(status) { rows = rows.where("status = {status}") }
   tx.page<Repair>(rows, "id", paging.page())
@@ -73,7 +74,7 @@ fn report(yard: Boatyard, edit tx: Tx, new: Report) -> Created<Repair> {
   Created(row.required(tx.find<Repair>(yard.party.repairs(), id)))
 }
 
-fn verify(surveyor: Surveyor, edit tx: Tx, id: Int) -> Repair {
+fn verify(surveyor: Surveyor, edit tx: Tx, id: Int, _: NoBody) -> Repair {
   // Only the repair that the surveyor named is verified.
   claim before decide(_, _, decided, _, _) { decided == id }
 

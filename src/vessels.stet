@@ -8,6 +8,7 @@ import server/row
 import server/row_ids { Id }
 import server/verbs { Verbs }
 import ./access { Account, Bearer, Owner, Party, Profile, Vessels }
+import ./inputs { NoBody }
 import ./limits { Name, Paging }
 
 pub fn add_routes(edit router: http.Router<Bearer>) {
@@ -22,7 +23,7 @@ pub fn add_routes(edit router: http.Router<Bearer>) {
 data Vessel is Json, Row { id: Id<Vessels>, name: Text }
 data NewVessel is Json { name: Name }
 
-fn list_vessels(caller: Account, paging: Paging) -> Page<Vessel> {
+fn list_vessels(caller: Account, paging: Paging, _: NoBody) -> Page<Vessel> {
   db.page<Vessel>(access.vessels_of(caller), "id", paging.page())
 }
 
@@ -34,15 +35,15 @@ fn add_vessel(caller: Account, edit tx: Tx, new: NewVessel) -> Created<Vessel> {
   Created(row.required(tx.one<Vessel>("select * from {owner.party.own_vessel()}")))
 }
 
-fn list_directory(_: Account, paging: Paging) -> Page<Profile> {
+fn list_directory(_: Account, paging: Paging, _: NoBody) -> Page<Profile> {
   db.page<Profile>(access.directory(), "id", paging.page())
 }
 
-fn list_parties(party: Party, edit tx: Tx, paging: Paging) -> Page<Profile> {
+fn list_parties(party: Party, edit tx: Tx, paging: Paging, _: NoBody) -> Page<Profile> {
   tx.page<Profile>(party.profiles(), "id", paging.page())
 }
 
-fn engage(owner: Owner, edit tx: Tx, account: Int) {
+fn engage(owner: Owner, edit tx: Tx, account: Int, _: NoBody) {
   _ = error.found(tx.find<Profile>(access.directory(), account))
   tx.execute("""
     insert into {owner.parties()} (account_id) values ({account})
@@ -51,7 +52,7 @@ fn engage(owner: Owner, edit tx: Tx, account: Int) {
 }
 
 // What they've recorded or reported stays. The owner isn't in the directory, and so can't leave.
-fn dismiss(owner: Owner, edit tx: Tx, account: Int) {
+fn dismiss(owner: Owner, edit tx: Tx, account: Int, _: NoBody) {
   _ = error.found(tx.find<Profile>(access.directory(), account))
   tx.must_change("delete from {owner.parties()} where account_id = {account}")
 }

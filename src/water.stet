@@ -6,6 +6,7 @@ import server/http
 import server/row
 import server/verbs { Verbs }
 import ./access { Bearer, Party, Surveyor }
+import ./inputs { NoBody }
 import ./survey { Height }
 
 pub fn add_routes(edit router: http.Router<Bearer>) {
@@ -18,11 +19,13 @@ pub fn add_routes(edit router: http.Router<Bearer>) {
 data Water is Row { height_mm: Height? = none, set_by: Int? = none, set_at: Moment? = none }
 Water is Json { writes_null = true }
 
-fn show(party: Party, edit tx: Tx) -> Water {
+fn show(party: Party, edit tx: Tx, _: NoBody) -> Water { load(edit tx, party) }
+
+fn load(edit tx: Tx, party: Party) -> Water {
   tx.one<Water>("select * from {party.water()}") else Water {}
 }
 
-pub fn saved_height(edit tx: Tx, party: Party) -> Height? { show(party, edit tx).height_mm }
+pub fn saved_height(edit tx: Tx, party: Party) -> Height? { load(edit tx, party).height_mm }
 
 data NewWater is Json { height_mm: Height }
 
@@ -36,4 +39,6 @@ fn set(surveyor: Surveyor, edit tx: Tx, new: NewWater) -> Water {
     """))
 }
 
-fn clear(surveyor: Surveyor, edit tx: Tx) { tx.execute("delete from {surveyor.water()}") }
+fn clear(surveyor: Surveyor, edit tx: Tx, _: NoBody) {
+  tx.execute("delete from {surveyor.water()}")
+}
