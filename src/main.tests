@@ -534,6 +534,70 @@ test "rejecting a door's repair doesn't undo an inspection that found it waterti
   })
 }
 
+test "finding an opening open rejects its waiting repair, so that the yard can report another" {
+  with_server(() => {
+    Launch { ship, hold, hole, .. } = add_launch()
+    repair = ship.report_repair(hole).int_at("id")
+    inspected = ship.inspect(hole, "open")
+    expect inspected.status() == 200 and ship.repair_statuses() == ["rejected"]
+
+    listed = ship.repairs()
+    expect listed.text_at("items.0.rejected_because") == "Found open at inspection"
+    expect listed.int_at("items.0.decided_by") == inspected.int_at("inspected_by")
+    expect listed.text_at("items.0.decided_at") == inspected.text_at("inspected_at")
+    expect outcome(ship.verify(repair)) == "409 already_decided"
+    expect engine_floods_at(ship, hold) == "400" and jobs_for(ship, hold) == ["repair Cable hole"]
+
+    second = ship.report_repair(hole)
+    expect second.status() == 201 and ship.verify(second.int_at("id")).status() == 200
+    expect engine_floods_at(ship, hold) == "1500"
+  })
+}
+
+test "an inspection only rejects its own opening's repair, and only if it finds it open" {
+  with_server(() => {
+    Launch { ship, hold, hole, door, .. } = add_launch()
+    _ = ship.set_water(1_800)
+    for opening in [hole, door] { _ = ship.report_repair(opening) }
+    expect ship.inspect(door, "watertight").status() == 200
+    expect ship.repair_statuses() == ["reported", "reported"]
+    expect ship.inspect(door, "open").status() == 200
+    expect ship.repair_statuses() == ["reported", "rejected"]
+    expect jobs_for(ship, hold) == ["verify Cable hole", "repair Aft door"]
+  })
+}
+
+test "a hole that's found open as its repair is verified ends open" {
+  with_server(() => {
+    Launch { ship, hold, hole, .. } = add_launch()
+    (repair, other) = (ship.report_repair(hole).int_at("id"), ship.with_another_surveyor())
+    outcomes = race(() => ship.verify(repair), () => other.inspect(hole, "open"))
+    ended = outcomes + ship.repair_statuses()
+    expect ended == ["200", "200", "verified"]
+      or ended == ["409 already_decided", "200", "rejected"]
+    expect ship.owner.client.get("{ship.url}/openings").text_at("items.0.condition") == "open"
+    expect engine_floods_at(ship, hold) == "400"
+  })
+}
+
+test "a stored repair that outlasted a failed inspection still waits, but can't seal its opening" {
+  with_server(() => {
+    Launch { ship, hold, hole, .. } = add_launch()
+    repair = ship.report_repair(hole).int_at("id")
+    scenarios.wait(1s)
+    expect is_accepted([
+      "update opening set inspected_by = {ship.surveyor.id}, inspected_at = now() where id = {hole}",
+    ])
+
+    expect outcome(ship.verify(repair)) == "409 found_open_since"
+    expect ship.repair_statuses() == ["reported"]
+    expect engine_floods_at(ship, hold) == "400" and jobs_for(ship, hold) == ["verify Cable hole"]
+
+    reply = if each(false, true) { ship.reject(repair) } else { ship.inspect(hole, "open") }
+    expect reply.status() == 200 and ship.repair_statuses() == ["rejected"]
+  })
+}
+
 test "an opening can be removed with its repairs, unless one was verified" {
   with_server(() => {
     HoledShip { ship, hole, .. } = add_holed_ship()
