@@ -23,6 +23,7 @@ pub type Action =
   | verify(repair: Pick)
   | reject(repair: Pick)
   | report_and_decide(opening: Pick, is_sound: Bool)
+  | report_inspect_and_verify(opening: Pick, found: Verdict)
   | move_machinery(room: Room)
   | set_water(level: Level)
   | clear_water
@@ -39,6 +40,7 @@ data Played {
   openings: List<Opening> = [],
   doors: Set<Int> = Set(),
   repairs: List<Repair> = [],
+  disproved: Set<Int> = Set(),  // the repairs whose opening was found open after their report
   water_mm: Int? = none,
 }
 
@@ -77,6 +79,7 @@ fn Played.take_turns(edit self, turns: [Turn]) {
   for turn in turns {
     @act(turn.action)
     @expect_conditions()
+    expect @ship.repair_statuses() == @repairs.map(it => "{it.status.name}")
     @expect_findings(@rooms[turn.leak])
     @expect_ranking(@rooms[turn.leak])
     @expect_plan(@rooms[turn.leak], none)
@@ -122,6 +125,12 @@ fn Played.act(edit self, action: Action) {
       @report(position(@openings.size, pick) else return)
       @decide(position(@repairs.size, 0) else return, is_sound)
     }
+    :report_inspect_and_verify(pick, found) => {
+      at = position(@openings.size, pick) else return
+      @report(at)
+      @inspect(at, found)
+      @decide(position(@repairs.size, 0) else return, true)
+    }
     :move_machinery(room) => @move_machinery(@rooms[room])
     :set_water(level) => {
       expect @ship.set_water(level * 100).status() == 200
@@ -152,6 +161,12 @@ fn Played.inspect(edit self, at: Size, found: Verdict) {
   expect @ship.inspect(id, found.name).status() == if needs_repair { 409 } else { 200 }
   if not needs_repair {
     @openings[at].condition = if found is :open { :open } else { :watertight }
+  }
+
+  for edit repair in @repairs {
+    if found is :watertight or repair.opening_id != id { continue }
+    @disproved.add(repair.id)
+    if repair.status is :reported { repair.status = :rejected }
   }
 }
 
@@ -190,6 +205,7 @@ fn Played.report(edit self, at: Size) {
 fn Played.decide(edit self, at: Size, is_sound: Bool) {
   repair = @repairs[at]
   reply = if is_sound { @ship.verify(repair.id) } else { @ship.reject(repair.id) }
+  if is_sound and reply.status() == 200 { expect not @disproved.has(repair.id) }
   expect reply.status() == if repair.status is :reported { 200 } else { 409 }
   if repair.status is not :reported { return }
 
