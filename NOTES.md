@@ -1,6 +1,9 @@
 # Notes
 
 ## Open questions
+- **Should a stored repair that outlasted a failed inspection be verifiable?** It has to keep its
+  status, and its `verify` job in the plan (rule 9), but it mustn't seal the opening (rule 16). So
+  verifying it gets 409 `found_open_since`, and it waits until it's rejected or found open again.
 - **Should a copy carry over the first vessel's inspections and sealed holes?** The ticket starts a
   sister from that vessel's survey "and its findings". But nobody has inspected the sister's doors
   or repaired its holes, so rules 3 and 4 say no. Its openings start as newly recorded ones do, and
@@ -30,6 +33,8 @@
 14. Copying changes nothing in the first vessel, and later work on either vessel changes nothing in
     the other.
 15. A request with a body that its route doesn't take is refused, and saves nothing.
+16. Once I find an opening open, no repair that was reported before then can seal it, even when two
+    surveyors work at once.
 
 ## Other rules
 - Water passes both ways through an opening, at its height exactly. The sea isn't a compartment, and

@@ -104,6 +104,13 @@ openings are split between them, the findings and the plan miss the paths throug
 for twins that are already stored, such as "Hold" and "Hold ". They stay as two compartments, and
 can be corrected, but any new name has to obey the rule.
 
+**An inspection that finds an opening open** also rejects its waiting repair, so the yard can report
+a new one. The inspector and the inspection's time are the decision's, and `rejected_because` is
+"Found open at inspection". Finding a door watertight leaves its repair waiting.
+
+A stored repair may still be waiting though its opening was found open after the report. The plan
+lists it as `verify`, but verifying it gets 409 `found_open_since`. Reject it, or inspect again.
+
 **A copy** starts a sister vessel's survey from another's. The sister gets every compartment and
 opening, in the same order and under new ids, and the reply counts the `compartments` and
 `openings`. Its holes start as open and its doors as uninspected, whatever was found or repaired in

@@ -303,10 +303,13 @@ pub fn Party.repairs(self) -> sql.Rows<Repairs> { Repairs.readable(@vessel) }
 
 pub fn Surveyor.repairs(self) -> sql.Writable<Repairs> { Repairs.writable(@party.vessel) }
 
-// This is the only write that a boatyard can make. It returns the repair's id.
+// This is the only write that a boatyard can make. It returns the repair's id. The time is taken
+// under the vessel's lock, so a report that's saved after an inspection is also dated after it.
 pub fn Boatyard.add_repair(self, edit tx: Tx, opening_id: Int, description: Str) -> Int {
   row.required(tx.execute_one<Int>("""
-    insert into {Repairs.writable(@party.vessel)} (opening_id, description, reported_by)
-    values ({opening_id}, {description}, {@party.account.id}::bigint) returning id
+    insert into {Repairs.writable(@party.vessel)}
+      (opening_id, description, reported_by, reported_at)
+    values ({opening_id}, {description}, {@party.account.id}::bigint, clock_timestamp())
+    returning id
     """))
 }

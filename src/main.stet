@@ -32,6 +32,11 @@ claim before openings.set_condition(_, _, id, condition) inside db.change {
     }
 }
 
+// No opening is saved as found open unless the same transaction has rejected its waiting repair.
+claim before openings.set_condition(_, _, id, condition) inside db.change {
+  condition is not :open or repairs.reject_waiting(opening_id: id) returned _
+}
+
 // Only these two handlers set it.
 claim never uses openings.set_condition except [openings.inspect, repairs.verify]
 

@@ -580,6 +580,28 @@ test "a hole that's found open as its repair is verified ends open" {
   })
 }
 
+test "a repair that's reported as its hole is found open is rejected, or else can be verified" {
+  with_server(() => {
+    Launch { ship, hole, .. } = add_launch()
+    outcomes = race(() => ship.report_repair(hole), () => ship.inspect(hole, "open"))
+    expect outcomes == ["201", "200"]
+    is_waiting = ship.repair_statuses() == ["reported"]
+    expect outcome(ship.verify(1)) == if is_waiting { "200" } else { "409 already_decided" }
+  })
+}
+
+test "a crash during a failed inspection saves both it and the rejection, or neither" {
+  set_time_limit(5m)
+  with_server(() => {
+    HoledShip { ship, hole: door, .. } = add_holed_ship("door")
+    _ = ship.report_repair(door)
+    reply = simulate(() => ship.inspect(door, "open"))
+    is_saved = ship.owner.client.get("{ship.url}/openings").text_at("items.0.condition") == "open"
+    expect is_saved or reply.end is not :status(200)
+    expect ship.repair_statuses() == [if is_saved { "rejected" } else { "reported" }]
+  })
+}
+
 test "a stored repair that outlasted a failed inspection still waits, but can't seal its opening" {
   with_server(() => {
     Launch { ship, hold, hole, .. } = add_launch()

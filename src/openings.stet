@@ -10,6 +10,7 @@ import server/verbs { Verbs }
 import ./access { Bearer, Openings, Party, Surveyor }
 import ./inputs { NoBody }
 import ./limits { Name, Paging }
+import ./repairs
 import ./survey { Condition, Height, Kind, Verdict }
 
 pub fn add_routes(edit router: http.Router<Bearer>) {
@@ -101,6 +102,7 @@ fn inspect(surveyor: Surveyor, edit tx: Tx, id: Int, inspection: Inspection) -> 
   claim if succeeds { set_condition returned _ }
 
   condition = condition_found(edit tx, surveyor, id, inspection.found)
+  if condition is :open { repairs.reject_waiting(edit tx, surveyor, id) }
   set_condition(edit tx, surveyor, id, condition)
   row.required(tx.find<Recorded>(surveyor.party.openings(), id))
 }

@@ -52,6 +52,12 @@ pub fn waiting_openings(edit tx: Tx, party: Party) -> Set<Int> {
   Set.of(tx.all<Int>("select opening_id from {party.repairs()} where status = 'reported'"))
 }
 
+fn waiting_repair(edit tx: Tx, party: Party, opening_id: Int) -> Int? {
+  tx.one<Int>(
+    "select id from {party.repairs()} where opening_id = {opening_id} and status = 'reported'"
+  )
+}
+
 data Report is Json { opening_id: Int, description: Remarks }
 
 fn report(yard: Boatyard, edit tx: Tx, new: Report) -> Created<Repair> {
@@ -60,10 +66,7 @@ fn report(yard: Boatyard, edit tx: Tx, new: Report) -> Created<Repair> {
     fail error.conflict("that opening is already watertight", code: "already_watertight")
   }
 
-  waiting = tx.one<Int>(
-    "select id from {yard.party.repairs()} where opening_id = {opening.id} and status = 'reported'"
-  )
-  if waiting is not none {
+  if waiting_repair(edit tx, yard.party, opening.id) is not none {
     fail error.conflict(
       "a repair of that opening is already waiting for a surveyor",
       code: "already_reported",
@@ -79,8 +82,25 @@ fn verify(surveyor: Surveyor, edit tx: Tx, id: Int, _: NoBody) -> Repair {
   claim before decide(_, _, decided, _, _) { decided == id }
 
   repair = decide(edit tx, surveyor, id, :verified, none)
+  if was_found_open_since(edit tx, surveyor.party, repair) {
+    fail error.conflict(
+      "the opening was found open after that repair was reported, so reject it",
+      code: "found_open_since",
+    )
+  }
+
   openings.set_condition(edit tx, surveyor, repair.opening_id, :watertight)
   repair
+}
+
+// An inspection rejects such a repair, but some that were stored before that rule are still
+// waiting.
+fn was_found_open_since(edit tx: Tx, party: Party, repair: Repair) -> Bool {
+  tx.one<Int>("""
+    select id from {party.openings()}
+    where id = {repair.opening_id} and condition = 'open' and inspected_at > {repair.reported_at}
+    """)
+    is not none
 }
 
 data Rejection is Json { because: Remarks }
@@ -91,6 +111,18 @@ fn reject(surveyor: Surveyor, edit tx: Tx, id: Int, rejection: Rejection) -> Rep
   claim never uses Surveyor.openings
 
   decide(edit tx, surveyor, id, :rejected, rejection.because)
+}
+
+// Call this when an inspection finds the opening open.
+pub fn reject_waiting(edit tx: Tx, surveyor: Surveyor, opening_id: Int) {
+  // The repair that's found waiting is rejected, and nothing is verified.
+  claim before decide(_, _, _, status, _) { status is :rejected }
+  claim after waiting_repair(_, _, _) returned some(waiting) {
+    fails or decide(id: waiting) returned _
+  }
+
+  id = waiting_repair(edit tx, surveyor.party, opening_id) else return
+  _ = decide(edit tx, surveyor, id, :rejected, "Found open at inspection")
 }
 
 // A decision is final, so an old repair can't be verified again to close an opening that has
