@@ -1374,6 +1374,39 @@ test "a body stops a surveyor from being engaged, and the water height from bein
   })
 }
 
+fn expect_unknown_name(reply: Reply, name: Str) {
+  expect outcome(reply) == "400 unknown_name" and reply.text_at("field") == name
+}
+
+test "a query's unknown name is refused, and only the plan takes a water height" {
+  with_server(() => {
+    Launch { ship, hold, hole, .. } = add_launch()
+    stranger = add_person("kim", "surveyor")
+    slips: List<(Text, Text)> = [
+      ("plan?water=1800", "water"),
+      ("findings?leak={hold}&water_mm=1800", "water_mm"),
+      ("findings?leek={hold}", "leek"),
+      ("ranking?leek={hold}", "leek"),
+      ("repairs?state=verified", "state"),
+    ]
+
+    for (path, name) in slips {
+      expect_unknown_name(ship.owner.client.get("{ship.url}/{path}"), name)
+      expect stranger.client.get("{ship.url}/{path}").status() == 404
+    }
+
+    expect trawler.jobs(ship.plan("leak={hold}&water_mm=1800"))
+      == ["repair Cable hole", "inspect Aft door"]
+    page = ship.owner.client.get("{ship.url}/openings?limit=1")
+    expect page.int_at("items.size") == 1 and page.text_at("items.0.name") == "Cable hole"
+    expect anonymous().call("GET", "/healthz?x=1", each("", "nonsense")).status() == 200
+
+    url = "{ship.url}/repairs/{ship.report_repair(hole).int_at("id")}/verify?height_mm=600"
+    expect_unknown_name(ship.surveyor.client.post(url, ""), "height_mm")
+    expect ship.repair_statuses() == ["reported"]
+  })
+}
+
 data Route { method: Text, path: Text }
 
 // Every route that needs a token, including any that's added later. Each id in its path is 1.
