@@ -1456,6 +1456,59 @@ test "every route refuses a body that it doesn't take, and saves nothing" {
   })
 }
 
+fn Route.query_names(self) -> List<Str> {
+  if @method != "GET" { return [] }
+
+  match @path.cut_last('/').1 else "" {
+    "accounts" | "directory" | "vessels" | "parties" | "compartments" | "openings" => [
+      "after", "limit",
+    ]
+    "repairs" => ["after", "limit", "status"]
+    "findings" | "ranking" => ["leak"]
+    "plan" => ["leak", "water_mm"]
+    else => []
+  }
+}
+
+test "every route refuses exactly the query names that it doesn't take, and saves nothing" {
+  with_server(() => {
+    Launch { ship, hole, .. } = add_launch()
+    _ = ship.report_repair(hole)
+    before = stored_rows()
+    for route in signed_in_routes() {
+      for name in ["after", "limit", "status", "leak", "water_mm", "Limit", "paging", "id"] {
+        reply = route.caller(ship).call(route.method, "{route.path}?{name}=1", "")
+        if route.query_names().has(name) {
+          expect not reply.contains("unknown_name")
+        } else {
+          expect_unknown_name(reply, name)
+        }
+      }
+    }
+
+    expect stored_rows() == before
+  })
+}
+
+test "whoever may not call a route is told so first, whatever else they send" {
+  with_server(() => {
+    ship = add_launch().ship
+    people = [ship.owner, ship.surveyor, ship.yard, add_person("kim", "surveyor")]
+    for route in signed_in_routes() {
+      for client in people.map(it => it.client) + [admin(), anonymous()] {
+        if client.name == route.caller(ship).name { continue }
+
+        (method, path, body) = (route.method, route.path, `{"name":"Kea"}`)
+        plain =
+          client.call(method, path, if (method, path) is ("POST", "/vessels") { body } else { "" })
+        if plain.status() is 401 | 403 | 404 {
+          expect client.call(method, "{path}?extra=1", body).status() == plain.status()
+        }
+      }
+    }
+  })
+}
+
 // ## Against a model
 
 type Turns = List<Turn> where 12 <= it.size <= 30
