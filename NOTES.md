@@ -32,7 +32,7 @@
 13. A copy is saved whole or not at all, and never on top of a survey that's already begun.
 14. Copying changes nothing in the first vessel, and later work on either vessel changes nothing in
     the other.
-15. A request with a body that its route doesn't take is refused, and saves nothing.
+15. A request with a body or a query name that its route doesn't take is refused, and saves nothing.
 16. Once I find an opening open, no repair that was reported before then can seal it, even when two
     surveyors work at once.
 
@@ -58,8 +58,6 @@
 - Repairs that gain the same rank by the lower opening, and then by the earlier record. If two ways
   in are equally low, sealing either alone gains nothing.
 - Only the latest water height is kept. Setting the same one again renews `set_by` and `set_at`.
-- Only the plan can try another water height. The findings and the ranking ignore `water_mm` in a
-  query.
 - A plan's bad `leak` gets its 400 or 404 even if there's also no water height.
 - A door that was found open is a `repair` in a plan, though an inspection can still close it.
 - A surveyor can only copy a vessel that they're engaged for, though its owner may differ from the

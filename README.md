@@ -82,11 +82,15 @@ The rest are under `/vessels/:vessel`. A *party* is its owner, or anyone they've
 | `GET /ranking`, `/ranking?leak=COMPARTMENT_ID` | any party | |
 | `GET /plan`, with an optional `leak` and `water_mm` | any party | |
 
-A list has up to 500 `items`. To get the rest, pass its `next` as `?after=`. A write that's sent
-again with the same `Idempotency-Key` header is only done once, apart from replacing a token.
+A list has up to 500 `items`, or fewer with `?limit=`. To get the rest, pass its `next` as `?after=`.
 
-**A route that takes no body** gives 400 for one, unless it's empty or an empty JSON object. That
-comes after any 401, 403 or 404 for who is calling, and doesn't apply to `/healthz`.
+A write that's sent again with the same `Idempotency-Key` header is only done once, apart from
+replacing a token.
+
+**What a route doesn't take is refused.** A name in the query that it doesn't know gets 400
+`unknown_name`, with that name as its `field`, as in a body. Only the plan takes `water_mm`. A route
+that takes no body gives 400 for one, unless it's empty or an empty JSON object. Those two refusals
+come after the checks of who may call the route, and don't apply to `/healthz`.
 
 **A compartment's name** has to differ from the others in its vessel. Two names are the same if they
 differ only in:

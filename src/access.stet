@@ -88,6 +88,8 @@ pub Account is verbs.Caller<Bearer> {
   }
 }
 
+pub fn Account.is_owner(self) -> Bool { @by.role == Int(Role.owner) }
+
 pub check Admin { by: Staff<Bearer> }
 
 pub Admin is verbs.Caller<Bearer> {

@@ -8,7 +8,7 @@ import server/http { Created }
 import server/row
 import server/verbs { Verbs }
 import ./access { Admin, Bearer, Profile, Role }
-import ./inputs { NoBody }
+import ./inputs { NoBody, NoQuery, Only }
 import ./limits { Name, Paging }
 
 pub fn add_routes(edit router: http.Router<Bearer>) {
@@ -19,14 +19,14 @@ pub fn add_routes(edit router: http.Router<Bearer>) {
   router.change("POST /accounts/:id/token", replace_token, key: :ignored)
 }
 
-fn list_accounts(admin: Admin, paging: Paging, _: NoBody) -> Page<Profile> {
+fn list_accounts(admin: Admin, _: Only<Paging>, paging: Paging, _: NoBody) -> Page<Profile> {
   db.page<Profile>(admin.accounts(), "id", paging.page())
 }
 
 data NewAccount is Json { name: Name, role: Role }
 data Added is Json, Row { id: Int }
 
-fn add_account(admin: Admin, edit tx: Tx, new: NewAccount) -> Created<Added> {
+fn add_account(admin: Admin, edit tx: Tx, _: NoQuery, new: NewAccount) -> Created<Added> {
   accounts = admin.accounts_to_write(edit tx)
   Created(row.required(tx.execute_one<Added>("""
     insert into {accounts} (name, role) values ({new.name}, {new.role})
@@ -35,7 +35,7 @@ fn add_account(admin: Admin, edit tx: Tx, new: NewAccount) -> Created<Added> {
 }
 
 // The account's last token stops working.
-fn replace_token(admin: Admin, edit tx: Tx, id: Int, _: NoBody) -> http.Response {
+fn replace_token(admin: Admin, edit tx: Tx, id: Int, _: NoQuery, _: NoBody) -> http.Response {
   if id == access.first_admin_id {
     fail error.conflict("change ADMIN_TOKEN to replace that token", code: "token_is_a_setting")
   }

@@ -9,7 +9,7 @@ import server/row
 import server/row_ids { Id }
 import server/verbs { Verbs }
 import ./access { Bearer, Compartments, Party, Surveyor }
-import ./inputs { NoBody }
+import ./inputs { NoBody, NoQuery, Only }
 import ./limits { Name, Paging }
 
 pub fn add_routes(edit router: http.Router<Bearer>) {
@@ -27,11 +27,11 @@ Recorded is Json { writes_null = true }
 
 data Details is Json, Row { name: Name, essential_machinery: Name? }
 
-fn list(party: Party, edit tx: Tx, paging: Paging, _: NoBody) -> Page<Recorded> {
+fn list(party: Party, edit tx: Tx, _: Only<Paging>, paging: Paging, _: NoBody) -> Page<Recorded> {
   tx.page<Recorded>(party.compartments(), "id", paging.page())
 }
 
-fn add(surveyor: Surveyor, edit tx: Tx, new: Details) -> Created<Recorded> {
+fn add(surveyor: Surveyor, edit tx: Tx, _: NoQuery, new: Details) -> Created<Recorded> {
   // A compartment is only recorded if its name was checked against all the others.
   claim if succeeds { check_name_is_free(name: new.name, own_id: none) returned _ }
 
@@ -44,7 +44,13 @@ fn add(surveyor: Surveyor, edit tx: Tx, new: Details) -> Created<Recorded> {
     """)))
 }
 
-fn correct(surveyor: Surveyor, edit tx: Tx, id: Int, patch: http.Patch<Details>) -> Recorded {
+fn correct(
+  surveyor: Surveyor,
+  edit tx: Tx,
+  id: Int,
+  _: NoQuery,
+  patch: http.Patch<Details>,
+) -> Recorded {
   // The name that's saved is exactly the one that was read, or was checked against the others.
   claim before Tx.save<Compartments, sql.OneOwner, Recorded>(_, _, was, now) {
     now.name == was.name or check_name_is_free(name: now.name, own_id: id) returned _
@@ -67,7 +73,7 @@ fn correct(surveyor: Surveyor, edit tx: Tx, id: Int, patch: http.Patch<Details>)
   after
 }
 
-fn remove(surveyor: Surveyor, edit tx: Tx, id: Int, _: NoBody) {
+fn remove(surveyor: Surveyor, edit tx: Tx, id: Int, _: NoQuery, _: NoBody) {
   opening = tx.one<Int>("""
     select id from {surveyor.party.openings()} where {id} in (compartment_a, compartment_b) limit 1
     """)

@@ -8,6 +8,7 @@ import server/row
 import server/verbs { Verbs }
 import ./access { Bearer, Party, Surveyor }
 import ./compartments
+import ./inputs { NoQuery }
 import ./openings
 
 pub fn add_routes(edit router: http.Router<Bearer>) {
@@ -22,7 +23,7 @@ pub fn add_routes(edit router: http.Router<Bearer>) {
 data Source is Json { from: Int }
 data Counts is Json { compartments: Int, openings: Int }
 
-fn copy_survey(surveyor: Surveyor, edit tx: Tx, vessel: Int, source: Source) -> Counts {
+fn copy_survey(surveyor: Surveyor, edit tx: Tx, vessel: Int, _: NoQuery, source: Source) -> Counts {
   // Nothing is copied until the sister has been found empty.
   claim before compartments.add_copies(_, _, _) { has_begun returned false }
   claim before openings.add_copies(_, _, _, _) { has_begun returned false }

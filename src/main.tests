@@ -494,6 +494,20 @@ test "a repair changes the findings only once a surveyor verifies it" {
   })
 }
 
+test "the repairs of one status can be listed a page at a time" {
+  with_server(() => {
+    Launch { ship, hole, door, .. } = add_launch()
+    ids = [hole, door].map(opening => ship.report_repair(opening).int_at("id"))
+    _ = ship.reject(ids[1])
+    last = ship.report_repair(door).int_at("id")
+
+    url = "{ship.url}/repairs?status=reported&limit=1"
+    first = ship.owner.client.get(url)
+    expect first.int_at("items.size") == 1 and first.int_at("items.0.id") == ids[0]
+    expect ship.owner.client.get("{url}&after={first.text_at("next")}").int_at("items.0.id") == last
+  })
+}
+
 test "a repair that fails later needs a new one" {
   with_server(() => {
     HoledShip { ship, hold, hole } = add_holed_ship()

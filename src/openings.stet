@@ -8,7 +8,7 @@ import server/row
 import server/row_ids { Id }
 import server/verbs { Verbs }
 import ./access { Bearer, Openings, Party, Surveyor }
-import ./inputs { NoBody }
+import ./inputs { NoBody, NoQuery, Only }
 import ./limits { Name, Paging }
 import ./repairs
 import ./survey { Condition, Height, Kind, Verdict }
@@ -35,7 +35,7 @@ data Recorded is Row {
 
 Recorded is Json { writes_null = true }
 
-fn list(party: Party, edit tx: Tx, paging: Paging, _: NoBody) -> Page<Recorded> {
+fn list(party: Party, edit tx: Tx, _: Only<Paging>, paging: Paging, _: NoBody) -> Page<Recorded> {
   tx.page<Recorded>(party.openings(), "id", paging.page())
 }
 
@@ -47,7 +47,7 @@ pub data NewOpening is Json {
   height_mm: Height,
 }
 
-fn add(surveyor: Surveyor, edit tx: Tx, new: NewOpening) -> Created<Recorded> {
+fn add(surveyor: Surveyor, edit tx: Tx, _: NoQuery, new: NewOpening) -> Created<Recorded> {
   ends = tx.all<Int>("""
     select id from {surveyor.party.compartments()}
     where id in ({new.compartment_a}, {new.compartment_b})
@@ -72,7 +72,13 @@ fn add(surveyor: Surveyor, edit tx: Tx, new: NewOpening) -> Created<Recorded> {
 
 data Correction is Json { name: Name, height_mm: Height }
 
-fn correct(surveyor: Surveyor, edit tx: Tx, id: Int, patch: http.Patch<Correction>) -> Recorded {
+fn correct(
+  surveyor: Surveyor,
+  edit tx: Tx,
+  id: Int,
+  _: NoQuery,
+  patch: http.Patch<Correction>,
+) -> Recorded {
   // A correction leaves the condition alone.
   claim before Tx.save<Openings, sql.OneOwner, Recorded>(_, _, was, now) {
     now.condition == was.condition
@@ -87,13 +93,19 @@ fn correct(surveyor: Surveyor, edit tx: Tx, id: Int, patch: http.Patch<Correctio
 
 // This is for an opening that was recorded by mistake. Its repairs go with it, and the database
 // refuses if one of them was verified.
-fn remove(surveyor: Surveyor, edit tx: Tx, id: Int, _: NoBody) {
+fn remove(surveyor: Surveyor, edit tx: Tx, id: Int, _: NoQuery, _: NoBody) {
   tx.must_change("delete from {surveyor.openings()} where id = {id}")
 }
 
 data Inspection is Json { found: Verdict }
 
-fn inspect(surveyor: Surveyor, edit tx: Tx, id: Int, inspection: Inspection) -> Recorded {
+fn inspect(
+  surveyor: Surveyor,
+  edit tx: Tx,
+  id: Int,
+  _: NoQuery,
+  inspection: Inspection,
+) -> Recorded {
   // What's saved is what the surveyor found, and a leak that they report is never dropped.
   claim before set_condition(_, _, opening, saved) {
     opening == id and (saved is :watertight) == (inspection.found is :watertight)

@@ -1,6 +1,7 @@
 // A boatyard reports a repair, and a surveyor verifies or rejects it. The findings never read this
 // table, so a repair only counts once `verify` has marked its opening watertight.
 import error
+import format
 import json { Json }
 import sql { Row }
 import server/db { Page, Tx }
@@ -9,7 +10,7 @@ import server/row
 import server/row_ids { Id }
 import server/verbs { Verbs }
 import ./access { Bearer, Boatyard, Party, Repairs, Surveyor }
-import ./inputs { NoBody }
+import ./inputs { NoBody, NoQuery, Only }
 import ./limits { Paging, Remarks }
 import ./openings
 import ./survey { Opening }
@@ -39,12 +40,12 @@ data Repair is Row {
 
 Repair is Json { writes_null = true }
 
-data Filter is http.Query { status: Status? = none }
+data Filter is http.Query { status: Status? = none, paging: format.Flat<Paging> }
 
-fn list(party: Party, edit tx: Tx, filter: Filter, paging: Paging, _: NoBody) -> Page<Repair> {
+fn list(party: Party, edit tx: Tx, _: Only<Filter>, filter: Filter, _: NoBody) -> Page<Repair> {
   var rows = party.repairs()
   if filter.status is some(status) { rows = rows.where("status = {status}") }
-  tx.page<Repair>(rows, "id", paging.page())
+  tx.page<Repair>(rows, "id", filter.paging.value.page())
 }
 
 // The ids of the openings whose repair is waiting for a decision.
@@ -60,7 +61,7 @@ fn waiting_repair(edit tx: Tx, party: Party, opening_id: Int) -> Int? {
 
 data Report is Json { opening_id: Int, description: Remarks }
 
-fn report(yard: Boatyard, edit tx: Tx, new: Report) -> Created<Repair> {
+fn report(yard: Boatyard, edit tx: Tx, _: NoQuery, new: Report) -> Created<Repair> {
   opening = error.found(tx.find<Opening>(yard.party.openings(), new.opening_id))
   if not opening.is_open() {
     fail error.conflict("that opening is already watertight", code: "already_watertight")
@@ -77,7 +78,7 @@ fn report(yard: Boatyard, edit tx: Tx, new: Report) -> Created<Repair> {
   Created(row.required(tx.find<Repair>(yard.party.repairs(), id)))
 }
 
-fn verify(surveyor: Surveyor, edit tx: Tx, id: Int, _: NoBody) -> Repair {
+fn verify(surveyor: Surveyor, edit tx: Tx, id: Int, _: NoQuery, _: NoBody) -> Repair {
   // Only the repair that the surveyor named is verified.
   claim before decide(_, _, decided, _, _) { decided == id }
 
@@ -105,7 +106,7 @@ fn was_found_open_since(edit tx: Tx, party: Party, repair: Repair) -> Bool {
 
 data Rejection is Json { because: Remarks }
 
-fn reject(surveyor: Surveyor, edit tx: Tx, id: Int, rejection: Rejection) -> Repair {
+fn reject(surveyor: Surveyor, edit tx: Tx, id: Int, _: NoQuery, rejection: Rejection) -> Repair {
   // A rejection neither verifies the repair nor touches an opening.
   claim before decide(_, _, _, status, _) { status is :rejected }
   claim never uses Surveyor.openings

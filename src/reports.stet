@@ -7,7 +7,7 @@ import server/http
 import server/verbs { Verbs }
 import ./access { Bearer, Party }
 import ./findings { Finding }
-import ./inputs { NoBody }
+import ./inputs { NoBody, Only }
 import ./plan { Plan }
 import ./ranking { Candidate }
 import ./repairs
@@ -49,7 +49,13 @@ data FindingsQuery is http.Query { leak: Int }
 data Findings { leak: Int, water_mm: Height?, compartments: List<Finding> }
 Findings is Json { writes_null = true }
 
-fn show_findings(party: Party, edit tx: Tx, query: FindingsQuery, _: NoBody) -> Findings {
+fn show_findings(
+  party: Party,
+  edit tx: Tx,
+  _: Only<FindingsQuery>,
+  query: FindingsQuery,
+  _: NoBody,
+) -> Findings {
   // A repair only counts through its opening's condition.
   claim never uses Party.repairs
 
@@ -71,7 +77,13 @@ RankingQuery is http.Query { null_is_none = false }
 data Ranking { leak: Int?, water_mm: Height?, repairs: List<Candidate> }
 Ranking is Json { writes_null = true }
 
-fn show_ranking(party: Party, edit tx: Tx, query: RankingQuery, _: NoBody) -> Ranking {
+fn show_ranking(
+  party: Party,
+  edit tx: Tx,
+  _: Only<RankingQuery>,
+  query: RankingQuery,
+  _: NoBody,
+) -> Ranking {
   // A repair only counts through its opening's condition.
   claim never uses Party.repairs
 
@@ -88,7 +100,7 @@ fn show_ranking(party: Party, edit tx: Tx, query: RankingQuery, _: NoBody) -> Ra
 data PlanQuery { leak: Int? = none, water_mm: Height? = none }
 PlanQuery is http.Query { null_is_none = false }
 
-fn show_plan(party: Party, edit tx: Tx, query: PlanQuery, _: NoBody) -> Plan {
+fn show_plan(party: Party, edit tx: Tx, _: Only<PlanQuery>, query: PlanQuery, _: NoBody) -> Plan {
   vessel = load_survey(edit tx, party)
   if query.leak is some(leak) { vessel.check_leak(leak) }
   water_mm = query.water_mm

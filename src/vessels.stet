@@ -8,7 +8,7 @@ import server/row
 import server/row_ids { Id }
 import server/verbs { Verbs }
 import ./access { Account, Bearer, Owner, Party, Profile, Vessels }
-import ./inputs { NoBody }
+import ./inputs { NoBody, NoQuery, Only }
 import ./limits { Name, Paging }
 
 pub fn add_routes(edit router: http.Router<Bearer>) {
@@ -23,27 +23,41 @@ pub fn add_routes(edit router: http.Router<Bearer>) {
 data Vessel is Json, Row { id: Id<Vessels>, name: Text }
 data NewVessel is Json { name: Name }
 
-fn list_vessels(caller: Account, paging: Paging, _: NoBody) -> Page<Vessel> {
+fn list_vessels(caller: Account, _: Only<Paging>, paging: Paging, _: NoBody) -> Page<Vessel> {
   db.page<Vessel>(access.vessels_of(caller), "id", paging.page())
 }
 
-fn add_vessel(caller: Account, edit tx: Tx, new: NewVessel) -> Created<Vessel> {
+fn add_vessel(
+  caller: Account,
+  edit tx: Tx,
+  query: http.Later<NoQuery>,
+  new: http.Later<NewVessel>,
+) -> Created<Vessel> {
+  // Anyone else gets their 403 from `access.add_vessel`, whatever their query is.
+  if caller.is_owner() { _ = query.read() }
+
   // This locks the account, so two requests can't both take the last place.
-  owner = access.add_vessel(edit tx, caller, new.name)
+  owner = access.add_vessel(edit tx, caller, new.read().name)
   count = row.required(tx.one<Int>("select count(*) from {access.vessels_of(caller)}"))
   limits.check_quota(count, limits.max_vessels)
   Created(row.required(tx.one<Vessel>("select * from {owner.party.own_vessel()}")))
 }
 
-fn list_directory(_: Account, paging: Paging, _: NoBody) -> Page<Profile> {
+fn list_directory(_: Account, _: Only<Paging>, paging: Paging, _: NoBody) -> Page<Profile> {
   db.page<Profile>(access.directory(), "id", paging.page())
 }
 
-fn list_parties(party: Party, edit tx: Tx, paging: Paging, _: NoBody) -> Page<Profile> {
+fn list_parties(
+  party: Party,
+  edit tx: Tx,
+  _: Only<Paging>,
+  paging: Paging,
+  _: NoBody,
+) -> Page<Profile> {
   tx.page<Profile>(party.profiles(), "id", paging.page())
 }
 
-fn engage(owner: Owner, edit tx: Tx, account: Int, _: NoBody) {
+fn engage(owner: Owner, edit tx: Tx, account: Int, _: NoQuery, _: NoBody) {
   _ = error.found(tx.find<Profile>(access.directory(), account))
   tx.execute("""
     insert into {owner.parties()} (account_id) values ({account})
@@ -52,7 +66,7 @@ fn engage(owner: Owner, edit tx: Tx, account: Int, _: NoBody) {
 }
 
 // What they've recorded or reported stays. The owner isn't in the directory, and so can't leave.
-fn dismiss(owner: Owner, edit tx: Tx, account: Int, _: NoBody) {
+fn dismiss(owner: Owner, edit tx: Tx, account: Int, _: NoQuery, _: NoBody) {
   _ = error.found(tx.find<Profile>(access.directory(), account))
   tx.must_change("delete from {owner.parties()} where account_id = {account}")
 }

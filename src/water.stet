@@ -6,7 +6,7 @@ import server/http
 import server/row
 import server/verbs { Verbs }
 import ./access { Bearer, Party, Surveyor }
-import ./inputs { NoBody }
+import ./inputs { NoBody, NoQuery }
 import ./survey { Height }
 
 pub fn add_routes(edit router: http.Router<Bearer>) {
@@ -19,7 +19,7 @@ pub fn add_routes(edit router: http.Router<Bearer>) {
 data Water is Row { height_mm: Height? = none, set_by: Int? = none, set_at: Moment? = none }
 Water is Json { writes_null = true }
 
-fn show(party: Party, edit tx: Tx, _: NoBody) -> Water { load(edit tx, party) }
+fn show(party: Party, edit tx: Tx, _: NoQuery, _: NoBody) -> Water { load(edit tx, party) }
 
 fn load(edit tx: Tx, party: Party) -> Water {
   tx.one<Water>("select * from {party.water()}") else Water {}
@@ -29,7 +29,7 @@ pub fn saved_height(edit tx: Tx, party: Party) -> Height? { load(edit tx, party)
 
 data NewWater is Json { height_mm: Height }
 
-fn set(surveyor: Surveyor, edit tx: Tx, new: NewWater) -> Water {
+fn set(surveyor: Surveyor, edit tx: Tx, _: NoQuery, new: NewWater) -> Water {
   row.required(tx.execute_one<Water>("""
     insert into {surveyor.water()} (height_mm, set_by, set_at)
     values ({new.height_mm}, {surveyor.party.account.id}::bigint, now())
@@ -39,6 +39,6 @@ fn set(surveyor: Surveyor, edit tx: Tx, new: NewWater) -> Water {
     """))
 }
 
-fn clear(surveyor: Surveyor, edit tx: Tx, _: NoBody) {
+fn clear(surveyor: Surveyor, edit tx: Tx, _: NoQuery, _: NoBody) {
   tx.execute("delete from {surveyor.water()}")
 }
