@@ -224,6 +224,41 @@ test "a name's accent counts, but not how it was typed" {
   })
 }
 
+test "an invisible character doesn't make a name different, and is kept as typed" {
+  with_server(() => {
+    Launch { ship, hold, engine, .. } = add_launch()
+    for name in ["Hold\u{200b}", "\u{feff}hold", "Ho\u{ad}ld"] {
+      expect_name_taken(ship.record_compartment(name), hold, "Hold")
+      expect_name_taken(ship.rename_compartment(engine, name), hold, "Hold")
+    }
+
+    expect_name_taken(ship.record_compartment("Engine \u{200b} room"), engine, "Engine room")
+    peak = ship.add_compartment("Fore\u{200b}peak")
+    expect ship.compartment_names() == ["Hold", "Engine room", "Fore\u{200b}peak"]
+    expect_name_taken(ship.record_compartment("Forepeak"), peak, "Fore\u{200b}peak")
+    expect ship.record_compartment("Fore peak").status() == 201
+    expect ship.record_compartment("H\u{43e}ld").status() == 201  // That's a Cyrillic o.
+  })
+}
+
+test "stored names that differ by an invisible character are twins like any others" {
+  with_server(() => {
+    Launch { ship, hold, engine, .. } = add_launch()
+    (twin, name) = (3, "Hold\u{200b}")
+    expect is_accepted(["insert into compartment (vessel_id, name) values (1, {name})"])
+    _ = ship.add_opening("hole", twin, engine, 100)
+    expect sisters.flooding(ship) == ["Engine room 400", "{name} 400"]
+    for id in [hold, twin] {
+      expect ship.correct_compartment(id, `{"essential_machinery":"Pump"}`).status() == 200
+    }
+
+    kea = ship.add_sister("Kea")
+    expect outcome(kea.copy_from(ship.id())) == "409 name_taken"
+    expect ship.rename_compartment(twin, "Aft hold").status() == 200
+    expect kea.copy_from(ship.id()).status() == 200
+  })
+}
+
 test "a refusal quotes the other name as it was typed, and keeps it out of the log" {
   with_server(() => {
     ship = add_ship("Tui")
