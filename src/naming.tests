@@ -25,10 +25,43 @@ fn ways_to_type(letter: Char) -> List<Text> {
   }
 }
 
+// Default_Ignorable_Code_Point, from Unicode's DerivedCoreProperties.txt.
+const invisible_ranges: List<(u32, u32)> = [
+  (0xad, 0xad),
+  (0x34f, 0x34f),
+  (0x61c, 0x61c),
+  (0x115f, 0x1160),
+  (0x17b4, 0x17b5),
+  (0x180b, 0x180f),
+  (0x200b, 0x200f),
+  (0x202a, 0x202e),
+  (0x2060, 0x206f),
+  (0x3164, 0x3164),
+  (0xfe00, 0xfe0f),
+  (0xfeff, 0xfeff),
+  (0xffa0, 0xffa0),
+  (0xfff0, 0xfff8),
+  (0x1bca0, 0x1bca3),
+  (0x1d173, 0x1d17a),
+  (0xe0000, 0xe0fff),
+]
+
+// They may go anywhere, even inside a run of white space, or between a letter and its accent.
+fn with_invisibles(name: Str) -> Text {
+  var pieces: List<Text> = name.char_list().map(it => "{it}")
+  for _ in 0..Sim.below(3) {
+    (first, last) = sim.one_of(invisible_ranges)
+    invisible = Char.of(first + u32(Sim.below(last - first + 1))) else panic("none is a surrogate")
+    pieces.insert(Sim.below(pieces.size + 1), "{invisible}")
+  }
+
+  pieces.join("")
+}
+
 fn any_spelling(room: Str) -> Text {
   var typed = sim.one_of(["", sim.one_of(spaces)])
   for letter in room.chars { typed.add(sim.one_of(ways_to_type(letter))) }
-  typed + sim.one_of(["", sim.one_of(spaces)])
+  with_invisibles(typed + sim.one_of(["", sim.one_of(spaces)]))
 }
 
 data Recorded { id: Int, room: Text, typed: Text }
