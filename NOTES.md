@@ -53,7 +53,9 @@
 - If stored twins both have a name that's refused, the reply gives the earlier one. A taken name
   gets `name_taken` even if the vessel is also full.
 - Case follows Unicode's default rules, in every language. So "Straße", "STRASSE" and "Strasse" are
-  one name, and Turkish "Işık" and "IŞIK" are two. A zero-width space isn't white space.
+  one name, and Turkish "Işık" and "IŞIK" are two.
+- A zero-width space isn't white space, so it doesn't part two words. A name of nothing but
+  invisible characters is accepted, and is the same as any other such name.
 - If paths tie, one of them is shown, and always the same one for the same survey.
 - Repairs that gain the same rank by the lower opening, and then by the earlier record. If two ways
   in are equally low, sealing either alone gains nothing.

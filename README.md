@@ -94,14 +94,16 @@ come after the checks of who may call the route, and don't apply to `/healthz`.
 
 **A compartment's name** has to differ from the others in its vessel. Two names are the same if they
 differ only in:
+- invisible characters that Unicode calls default-ignorable, such as a zero-width space
 - upper and lower case
 - white space at either end
 - the length or kind of a run of white space inside them, such as a tab or a no-break space
 - whether an accented letter was typed as one character or two.
 
-Any other difference counts, including an accent. Recording or renaming a compartment to another's
-name gets 409 `name_taken`, with the other's id and name in the message, and nothing is saved. A
-compartment may take another spelling of its own name. Names are kept and shown as typed.
+Any other difference counts, including an accent. Letters that merely look alike, such as Latin and
+Cyrillic "o", still differ. Recording or renaming a compartment to another's name gets 409
+`name_taken`, with the other's id and name in the message, and nothing is saved. A compartment may
+take another spelling of its own name. Names are kept and shown as typed.
 
 One room under two different names, such as "Hold" and "Fish hold", can't be noticed. If its
 openings are split between them, the findings and the plan miss the paths through it. The same goes

@@ -113,8 +113,15 @@ pub fn add_copies(edit tx: Tx, surveyor: Surveyor, originals: [Original]) -> Map
 // ## Names
 
 // Two names are the same if their keys are. The library's key ignores case and how an accent was
-// typed, but not the white space between words.
-fn name_key(name: Str) -> Text { unicode.name_key(unicode.words(name).join(" ")) }
+// typed, but not invisible characters or the white space between words.
+fn name_key(name: Str) -> Text {
+  var visible = ""
+  for char in name.chars {
+    if not unicode.is_default_ignorable(char) { visible.push_char(char) }
+  }
+
+  unicode.name_key(unicode.words(visible).join(" "))
+}
 
 data Named is Row { id: Int, name: Text }
 
