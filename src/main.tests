@@ -681,6 +681,24 @@ test "an opening can be removed with its repairs, unless one was verified" {
   })
 }
 
+test "a verified repair keeps its opening, and the refusal has a code" {
+  with_server(() => {
+    Launch { ship, hole, door, .. } = add_launch()
+    (surveyor, url) = (ship.surveyor.client, "{ship.url}/openings")
+    _ = ship.verify(ship.report_repair(hole).int_at("id"))
+    expect outcome(surveyor.delete("{url}/{hole}")) == "409 has_verified_repair"
+    expect ship.inspect(hole, "open").status() == 200
+    expect outcome(surveyor.delete("{url}/{hole}")) == "409 has_verified_repair"
+    expect not is_accepted(["delete from opening where id = {hole}"])
+
+    _ = ship.reject(ship.report_repair(door).int_at("id"))
+    _ = ship.report_repair(door)
+    expect ship.repair_statuses() == ["verified", "rejected", "reported"]
+    expect surveyor.delete("{url}/{door}").status() == 204
+    expect ship.repair_statuses() == ["verified"]
+  })
+}
+
 test "when a repair is verified and rejected at once, one wins and the findings follow it" {
   with_server(() => {
     HoledShip { ship, hold, hole } = add_holed_ship()
