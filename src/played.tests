@@ -2,7 +2,7 @@
 // The lists follow SPEC.md and NOTES.md, and call nothing of the code's.
 import json { Json }
 import ./model
-import ./scenes { Ship }
+import ./scenes { Ship, outcome }
 import ./sisters
 import ./survey { Condition, Kind, Opening, Verdict }
 
@@ -145,7 +145,7 @@ fn Played.act(edit self, action: Action) {
 
 fn Played.record(edit self, kind: Kind, a: Int, b: Int, height_mm: Int) {
   reply = @ship.record_opening(kind.name, a, b, height_mm)
-  expect reply.status() == if a == b { 400 } else { 201 }
+  expect outcome(reply) == if a == b { "400 bad_compartments" } else { "201" }
   if a == b { return }
 
   id = reply.int_at("id")
@@ -158,7 +158,8 @@ fn Played.record(edit self, kind: Kind, a: Int, b: Int, height_mm: Int) {
 fn Played.inspect(edit self, at: Size, found: Verdict) {
   id = @openings[at].id
   needs_repair = found is :watertight and not @doors.has(id) and @openings[at].condition is :open
-  expect @ship.inspect(id, found.name).status() == if needs_repair { 409 } else { 200 }
+  reply = @ship.inspect(id, found.name)
+  expect outcome(reply) == if needs_repair { "409 needs_repair" } else { "200" }
   if not needs_repair {
     @openings[at].condition = if found is :open { :open } else { :watertight }
   }
@@ -185,7 +186,7 @@ fn Played.remove(edit self, at: Size) {
   id = @openings[at].id
   is_kept = @has_repair(id, :verified)
   reply = @ship.surveyor.client.delete("{@ship.url}/openings/{id}")
-  expect reply.status() == if is_kept { 409 } else { 204 }
+  expect outcome(reply) == if is_kept { "409 has_verified_repair" } else { "204" }
   if is_kept { return }
 
   _ = @openings.remove(at)
@@ -194,19 +195,22 @@ fn Played.remove(edit self, at: Size) {
 
 fn Played.report(edit self, at: Size) {
   opening_id = @openings[at].id
-  is_refused = @openings[at].condition is :watertight or @has_repair(opening_id, :reported)
   reply = @ship.report_repair(opening_id)
-  expect reply.status() == if is_refused { 409 } else { 201 }
-  if is_refused { return }
-
-  @repairs.push(Repair { id: reply.int_at("id"), opening_id, status: :reported })
+  if @openings[at].condition is :watertight {
+    expect outcome(reply) == "409 already_watertight"
+  } else if @has_repair(opening_id, :reported) {
+    expect outcome(reply) == "409 already_reported"
+  } else {
+    expect reply.status() == 201
+    @repairs.push(Repair { id: reply.int_at("id"), opening_id, status: :reported })
+  }
 }
 
 fn Played.decide(edit self, at: Size, is_sound: Bool) {
   repair = @repairs[at]
   reply = if is_sound { @ship.verify(repair.id) } else { @ship.reject(repair.id) }
   if is_sound and reply.status() == 200 { expect not @disproved.has(repair.id) }
-  expect reply.status() == if repair.status is :reported { 200 } else { 409 }
+  expect outcome(reply) == if repair.status is :reported { "200" } else { "409 already_decided" }
   if repair.status is not :reported { return }
 
   @repairs[at].status = if is_sound { :verified } else { :rejected }
@@ -305,7 +309,7 @@ fn Played.expect_plan(self, leak: Int?, tried_mm: Int?) {
   if tried_mm is some(height) { query.push("water_mm={height}") }
   reply = @ship.plan(query.join("&"))
   water_mm = tried_mm else @water_mm else {
-    expect scenes.outcome(reply) == "409 no_water_height"
+    expect outcome(reply) == "409 no_water_height"
     return
   }
 
