@@ -91,9 +91,18 @@ fn correct(
   after
 }
 
-// This is for an opening that was recorded by mistake. Its repairs go with it, and the database
-// refuses if one of them was verified.
+// This is for an opening that was recorded by mistake. Its repairs go with it.
 fn remove(surveyor: Surveyor, edit tx: Tx, id: Int, _: NoQuery, _: NoBody) {
+  verified = tx.one<Int>("""
+    select id from {surveyor.party.repairs()} where opening_id = {id} and status = 'verified' limit 1
+    """)
+  if verified is not none {
+    fail error.conflict(
+      "an opening with a verified repair stays on record",
+      code: "has_verified_repair",
+    )
+  }
+
   tx.must_change("delete from {surveyor.openings()} where id = {id}")
 }
 
