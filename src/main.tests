@@ -635,6 +635,8 @@ test "a repair that's reported as its hole is found open is rejected, or else ca
     outcomes = race(() => ship.report_repair(hole), () => ship.inspect(hole, "open"))
     expect outcomes == ["201", "200"]
     is_waiting = ship.repair_statuses() == ["reported"]
+    dated_later = test_db.rows("select 1 from repair, opening where reported_at > inspected_at")
+    expect dated_later.size == if is_waiting { 1 } else { 0 }
     expect outcome(ship.verify(1)) == if is_waiting { "200" } else { "409 already_decided" }
   })
 }

@@ -123,8 +123,11 @@ fn inspect(
   claim if succeeds { set_condition returned _ }
 
   condition = condition_found(edit tx, surveyor, id, inspection.found)
-  if condition is :open { repairs.reject_waiting(edit tx, surveyor, id) }
-  set_condition(edit tx, surveyor, id, condition)
+
+  // `now()` is from before the wait for the vessel's lock, when a repair could still be reported.
+  at = row.required(tx.one<Moment>("select clock_timestamp()"))
+  if condition is :open { repairs.reject_waiting(edit tx, surveyor, id, at) }
+  set_condition(edit tx, surveyor, id, condition, at)
   row.required(tx.find<Recorded>(surveyor.party.openings(), id))
 }
 
@@ -134,10 +137,16 @@ fn condition_found(edit tx: Tx, surveyor: Surveyor, id: Int, found: Verdict) -> 
     else fail error.conflict("a hole is only closed by a verified repair", code: "needs_repair")
 }
 
-pub fn set_condition(edit tx: Tx, surveyor: Surveyor, id: Int, condition: Condition) {
+pub fn set_condition(
+  edit tx: Tx,
+  surveyor: Surveyor,
+  id: Int,
+  condition: Condition,
+  at: Moment? = none,
+) {
   tx.must_change("""
     update {surveyor.openings()}
-    set condition = {condition}, inspected_at = now(),
+    set condition = {condition}, inspected_at = coalesce({at}, now()),
       inspected_by = {surveyor.party.account.id}::bigint
     where id = {id}
     """)

@@ -115,7 +115,7 @@ fn reject(surveyor: Surveyor, edit tx: Tx, id: Int, _: NoQuery, rejection: Rejec
 }
 
 // Call this when an inspection finds the opening open.
-pub fn reject_waiting(edit tx: Tx, surveyor: Surveyor, opening_id: Int) {
+pub fn reject_waiting(edit tx: Tx, surveyor: Surveyor, opening_id: Int, at: Moment) {
   // The repair that's found waiting is rejected, and nothing is verified.
   claim before decide(_, _, _, status, _) { status is :rejected }
   claim after waiting_repair(_, _, _) returned some(waiting) {
@@ -123,12 +123,19 @@ pub fn reject_waiting(edit tx: Tx, surveyor: Surveyor, opening_id: Int) {
   }
 
   id = waiting_repair(edit tx, surveyor.party, opening_id) else return
-  _ = decide(edit tx, surveyor, id, :rejected, "Found open at inspection")
+  _ = decide(edit tx, surveyor, id, :rejected, "Found open at inspection", at)
 }
 
 // A decision is final, so an old repair can't be verified again to close an opening that has
 // failed.
-fn decide(edit tx: Tx, surveyor: Surveyor, id: Int, status: Status, because: Str?) -> Repair {
+fn decide(
+  edit tx: Tx,
+  surveyor: Surveyor,
+  id: Int,
+  status: Status,
+  because: Str?,
+  at: Moment? = none,
+) -> Repair {
   repair = error.found(tx.find<Repair>(surveyor.repairs(), id))
   if repair.status is not :reported {
     fail error.conflict("that repair has already been decided", code: "already_decided")
@@ -136,7 +143,7 @@ fn decide(edit tx: Tx, surveyor: Surveyor, id: Int, status: Status, because: Str
 
   row.required(tx.execute_one<Repair>("""
     update {surveyor.repairs()}
-    set status = {status}, rejected_because = {because}, decided_at = now(),
+    set status = {status}, rejected_because = {because}, decided_at = coalesce({at}, now()),
       decided_by = {surveyor.party.account.id}::bigint
     where id = {id} returning *
     """))
