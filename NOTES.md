@@ -4,13 +4,6 @@
 - **Should a stored repair that outlasted a failed inspection be verifiable?** It has to keep its
   status, and its `verify` job in the plan (rule 9), but it mustn't seal the opening (rule 16). So
   verifying it gets 409 `found_open_since`, and it waits until it's rejected or found open again.
-- **Should a copy carry over the first vessel's inspections and sealed holes?** The ticket starts a
-  sister from that vessel's survey "and its findings". But nobody has inspected the sister's doors
-  or repaired its holes, so rules 3 and 4 say no. Its openings start as newly recorded ones do, and
-  its findings can be worse than the first vessel's.
-- **Should a survey with stored twins, such as "Hold" and "Hold ", be copied?** The ticket copies
-  every compartment, but that would break rule 8 in the sister. So the copy gets 409 `name_taken`,
-  after the ticket's own refusals, until one twin is renamed.
 
 ## Rules that must always hold
 1. A compartment never floods lower than I'm told, and one that's called dry can't be reached at all.
@@ -24,7 +17,7 @@
 7. My account has one token at a time. Once it's replaced, nothing more is saved under the old one.
 8. No request gives a compartment the same name as another in its vessel, even when two surveyors
    work at once.
-9. Every survey that's already stored still opens, with the same findings and ranking.
+9. Every survey that's already stored still opens, with the same findings, ranking and plan.
 10. Writes to one vessel take turns, whoever sends them.
 11. Once every opening in my plan is watertight, no leak that it covers reaches essential machinery
     in another compartment at its water height.
@@ -47,23 +40,22 @@
 - A surveyor's latest word on an opening stands, whether that's an inspection or a verification.
   Only the latest inspector and time are kept. A repaired hole that's found open needs a new repair.
 - A repair can only be reported for an opening that lets water through, and one at a time.
-- An opening's kind and compartments can't be corrected, so remove it and record it again. Its
-  repairs are removed with it, and if one was verified it can't be removed.
+- An opening's kind and compartments can't be corrected, so remove it and record it again.
 - A compartment can't be removed while it has openings.
 - If stored twins both have a name that's refused, the reply gives the earlier one. A taken name
   gets `name_taken` even if the vessel is also full.
 - Case follows Unicode's default rules, in every language. So "Straße", "STRASSE" and "Strasse" are
   one name, and Turkish "Işık" and "IŞIK" are two.
 - A zero-width space isn't white space, so it doesn't part two words. A name of nothing but
-  invisible characters is accepted, and is the same as any other such name.
+  zero-width spaces is blank, and gets 400. One of other invisible characters, such as a soft
+  hyphen, is accepted, and is the same as any other such name.
 - If paths tie, one of them is shown, and always the same one for the same survey.
 - Repairs that gain the same rank by the lower opening, and then by the earlier record. If two ways
   in are equally low, sealing either alone gains nothing.
 - Only the latest water height is kept. Setting the same one again renews `set_by` and `set_at`.
 - A plan's bad `leak` gets its 400 or 404 even if there's also no water height.
 - A door that was found open is a `repair` in a plan, though an inspection can still close it.
-- A surveyor can only copy a vessel that they're engaged for, though its owner may differ from the
-  sister's. Any other `from` gets the same 404 as one that doesn't exist (rule 6).
+- A `from` that the surveyor isn't engaged for gets the same 404 as one that doesn't exist (rule 6).
 - A copy is of the first vessel as it stood at one moment, with its corrections. Other people's
   work on that vessel doesn't wait for the copy.
 - A copied door is uninspected even if its original was found open, so a plan asks to inspect it.

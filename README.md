@@ -85,7 +85,7 @@ The rest are under `/vessels/:vessel`. A *party* is its owner, or anyone they've
 A list has up to 500 `items`, or fewer with `?limit=`. To get the rest, pass its `next` as `?after=`.
 
 A write that's sent again with the same `Idempotency-Key` header is only done once, apart from
-replacing a token.
+replacing a token. A key is remembered for a day, and a repeat after that is done again.
 
 **What a route doesn't take is refused.** A name in the query that it doesn't know gets 400
 `unknown_name`, with that name as its `field`, as in a body. Only the plan takes `water_mm`. A route
@@ -153,6 +153,10 @@ compartments that still flood.
   height, the plan gets 409 `no_water_height`.
 
 ## Limits
+- **An unfinished survey can look like a safe vessel.** The reports only know what's been recorded.
+  A compartment whose openings are missing is called dry, and an empty survey's plan has no jobs.
+- **The reports leave out machinery in the leak's own compartment.** For a leak in the engine room,
+  none of them mentions the engine, and a plan with no jobs doesn't mean that it's safe.
 - **Without a water height, the ranking takes no account of how high water can really get.** So a
   repair that cuts off a pump at 9,000 mm ranks above one that lifts the engine room from 200 mm to
   8,000 mm. Both figures are in the reply.
@@ -165,8 +169,16 @@ compartments that still flood.
   may choose other openings.
 - **No repair is partial.** A verified repair seals its opening. If a yard only raises a sill, the
   surveyor rejects the repair and corrects the opening's height.
+- **A verification can't be withdrawn.** To undo a mistaken one, find the opening open. The repair
+  stays `verified`, and removing its opening always gets 409 `has_verified_repair`.
+- **Removing an opening removes its waiting and rejected repairs,** with what the yard wrote.
+- **A correction leaves no history.** Changing 400 mm to 4,000 mm can empty the plan, and the owner
+  can't see that it was changed, by whom, or from what.
 - **A copy only knows the first vessel.** A hole that's only in the sister is missing from its
   findings until a surveyor records it, and nothing marks a survey as copied.
+- **A copy may go between two owners.** A surveyor who's engaged by both can copy one's survey to
+  the other's vessel, whose parties can then read it. The first owner isn't asked or told.
+- **Accounts may share a name.** Check a surveyor's or a boatyard's id before you engage them.
 - **Ids have gaps,** since they come from counters that all vessels share. A gap shows how many
   compartments, openings or repairs were added elsewhere, but not to which vessel, or what they say.
 - **An account's rate of requests and a vessel's repairs are unlimited.** The largest findings are
@@ -208,6 +220,8 @@ tested, and one that didn't would get a 500.
 **Proved of the routes,** as to which steps they take, but not what each step's SQL does:
 - Only inspecting an opening, or verifying its repair, takes the step that sets its condition. An
   inspection sets what the surveyor found.
+- No opening is saved as found open unless the same transaction has looked for a waiting repair, and
+  rejected any that it found. That it finds the right one is only tested.
 - The only other steps that write an opening are recording, correcting, copying and removing it. A
   correction keeps its condition, and reporting or rejecting a repair doesn't write it at all.
 - Only the steps that set and clear the water height write it.
@@ -238,6 +252,7 @@ tested, and one that didn't would get a 500.
   repair of it, so an old repair can't close it again. Verifying a repair leaves its opening
   watertight. Only a surveyor's account can be named as deciding a repair, and a decision is final.
 - By the database: no token is stored for the first admin.
+- On each verification: the opening's latest inspection didn't find it open after the report.
 - On each signed-in request: its token is still the account's once the body has arrived.
 - By the ranking, on each call: the compartments and openings come in order of id, with no repeats.
   The plan checks that of the openings.
@@ -248,11 +263,15 @@ tested, and one that didn't would get a 500.
   repairing and setting the water height, on a vessel of four compartments.
 - Which water height a plan uses, which repairs it finds waiting, and the order of `still_floods`.
 - That a new door is saved as uninspected, and that valid requests are accepted.
+- That every route refuses a body or a query name that it doesn't take, after the checks of who is
+  calling, and saves nothing.
+- That no repair seals an opening which was found open after its report, in the drawn runs and in
+  races with a verification and a report.
 - Which names count as the same, in drawn runs of recording, renaming and removing compartments, and
   that stored twins keep their findings and ranking.
 - That writes to a vessel take turns, by races between two surveyors: for a name, for the last
   compartment, over an opening's compartment, and over a repair, an inspection or the water height.
-- A crash during a verification or a copy, which is saved whole or not at all.
+- A crash during a verification, an inspection or a copy, which is saved whole or not at all.
 - That a copy has every compartment, with its essential machinery, and that each copied opening
   joins the right two.
 - That a copy has the first vessel's survey as it was at one moment, and that neither the copy nor

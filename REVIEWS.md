@@ -1,5 +1,8 @@
 # Reviews
 
+The owner has answered questions 1 to 13. The program was changed for 1, 2, 4 and 8. The rest stay
+as they are, and README.md warns of them under Limits.
+
 ## 2027-01-08, at d6181da
 **No bug found.**
 
