@@ -82,7 +82,8 @@ The rest are under `/vessels/:vessel`. A *party* is its owner, or anyone they've
 | `GET /ranking`, `/ranking?leak=COMPARTMENT_ID` | any party | |
 | `GET /plan`, with an optional `leak` and `water_mm` | any party | |
 
-A list has up to 500 `items`, or fewer with `?limit=`. To get the rest, pass its `next` as `?after=`.
+A list has up to 500 `items`, or fewer with `?limit=`. To get the rest, pass its `next` as
+`?after=`.
 
 A write that's sent again with the same `Idempotency-Key` header is only done once, apart from
 replacing a token. A key is remembered for a day, and a repeat after that is done again.

@@ -94,7 +94,8 @@ fn correct(
 // This is for an opening that was recorded by mistake. Its repairs go with it.
 fn remove(surveyor: Surveyor, edit tx: Tx, id: Int, _: NoQuery, _: NoBody) {
   verified = tx.one<Int>("""
-    select id from {surveyor.party.repairs()} where opening_id = {id} and status = 'verified' limit 1
+    select id from {surveyor.party.repairs()}
+    where opening_id = {id} and status = 'verified' limit 1
     """)
   if verified is not none {
     fail error.conflict(

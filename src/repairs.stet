@@ -116,7 +116,8 @@ fn reject(surveyor: Surveyor, edit tx: Tx, id: Int, _: NoQuery, rejection: Rejec
 
 // Call this when an inspection finds the opening open.
 pub fn reject_waiting(edit tx: Tx, surveyor: Surveyor, opening_id: Int, at: Moment) {
-  // The repair that's found waiting is rejected, and nothing is verified.
+  // It looks for this opening's waiting repair, rejects any that it finds, and verifies nothing.
+  claim if succeeds { waiting_repair(opening_id: opening_id) returned _ }
   claim before decide(_, _, _, status, _) { status is :rejected }
   claim after waiting_repair(_, _, _) returned some(waiting) {
     fails or decide(id: waiting) returned _
