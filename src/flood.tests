@@ -1,4 +1,4 @@
-import ./model { Gap, Place, opening }
+import ./testing/model { Gap, Place, opening }
 
 fn height_at(openings: [Opening], leak: Int, target: Int) -> Int? {
   (try spread(openings, leak).get(target)).height_mm

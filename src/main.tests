@@ -7,14 +7,17 @@ import server/request_search
 import server/scenarios { Reply, anonymous }
 import server/test_db
 import server/two_worlds
-import ./naming
-import ./played { Turn }
-import ./scenes { Person, Ship, add_person, add_ship, admin, expect_name_taken, outcome, race }
-import ./sisters { Sisters }
-import ./trawler { Trawler }
+import ./testing/naming
+import ./testing/played { Turn }
+import ./testing/people { Person, add_person, admin }
+import ./testing/replies { expect_name_taken, expect_unknown_name, outcome }
+import ./testing/scenes { race }
+import ./testing/ships { Ship, add_ship }
+import ./testing/sisters { Sisters }
+import ./testing/trawler { Trawler }
 
 with scenarios
-with Keys, KeyChecks = scenes.server_keys()
+with Keys, KeyChecks = people.server_keys()
 
 fn with_server(scene: fn()) { test_db.run(main, database.Migrations.steps, scene) }
 
@@ -45,7 +48,7 @@ const token_stored_for_first_admin: Sql =
 test "upgrading ends a token that was stored for the first admin" {
   earlier_steps = database.Migrations.steps[..13]
   test_db.run(main, earlier_steps, inserts: [token_stored_for_first_admin], () => {
-    expect scenes.with_token("kim", "issued by an earlier build").get("/accounts").status() == 401
+    expect people.with_token("kim", "issued by an earlier build").get("/accounts").status() == 401
     expect admin().get("/accounts").status() == 200
   })
 }
@@ -64,7 +67,7 @@ test "after any replacements, each account has exactly one token that works" (pi
       reply = admin().post("/accounts/{id}/token", "")
       if reply.status() == 409 and id == 1 { continue }
 
-      client = scenes.with_token("holder {id}", reply.text_at("token"))
+      client = people.with_token("holder {id}", reply.text_at("token"))
       replaced.push(replace(edit latest[pick], Person { id, client }))
     }
 
@@ -127,7 +130,7 @@ const owner_with_999_vessels: Sql = """
 
 test "of two requests for an owner's last vessel, one is refused" {
   test_db.run(main, database.Migrations.steps, inserts: [owner_with_999_vessels], () => {
-    owner = scenes.sign_in("fleet", 2).client
+    owner = people.sign_in("fleet", 2).client
     statuses = tasks.map_index(2, _ => owner.post("/vessels", `{"name":"Last"}`).status())
     expect statuses.sorted() == [201, 409]
   })
@@ -247,7 +250,7 @@ test "stored names that differ by an invisible character are twins like any othe
     (twin, name) = (3, "Hold\u{200b}")
     expect is_accepted(["insert into compartment (vessel_id, name) values (1, {name})"])
     _ = ship.add_opening("hole", twin, engine, 100)
-    expect sisters.flooding(ship) == ["Engine room 400", "{name} 400"]
+    expect ship.flooding() == ["Engine room 400", "{name} 400"]
     for id in [hold, twin] {
       expect ship.correct_compartment(id, `{"essential_machinery":"Pump"}`).status() == 200
     }
@@ -321,9 +324,9 @@ fn with_stored_twins(scene: fn(Ship)) {
   test_db.run(main, database.Migrations.steps[..14], inserts: [survey_with_twins], () => {
     scene(Ship {
       url: "/vessels/1",
-      owner: scenes.sign_in("aroha", 2),
-      surveyor: scenes.sign_in("sam", 3),
-      yard: scenes.sign_in("yard", 4),
+      owner: people.sign_in("aroha", 2),
+      surveyor: people.sign_in("sam", 3),
+      yard: people.sign_in("yard", 4),
     })
   })
 }
@@ -489,10 +492,6 @@ fn add_holed_ship(kind: Str = "hole") -> HoledShip {
   HoledShip { ship, hold, hole }
 }
 
-fn engine_floods_at(ship: Ship, leak: Int) -> Text {
-  ship.findings(leak).json_at("compartments.0.flood_height_mm")
-}
-
 // A cable hole at 400 mm and a door at 1,500 mm join its two rooms, and the water is at 1,000 mm.
 data Launch { ship: Ship, hold: Int, engine: Int, hole: Int, door: Int }
 
@@ -505,13 +504,11 @@ fn add_launch() -> Launch {
   Launch { ship, hold, engine, hole, door }
 }
 
-fn jobs_for(ship: Ship, leak: Int) -> List<Text> { trawler.jobs(ship.plan("leak={leak}")) }
-
 test "a repair changes the findings only once a surveyor verifies it" {
   with_server(() => {
     HoledShip { ship, hold, hole } = add_holed_ship(each("hole", "door"))
     first = ship.report_repair(hole).int_at("id")
-    expect engine_floods_at(ship, hold) == "400"
+    expect ship.engine_floods_at(hold) == "400"
     expect ship.report_repair(hole).status() == 409
     expect ship.yard.client.post("{ship.url}/repairs/{first}/verify", "").status() == 403
     expect ship.owner.client.post("{ship.url}/repairs/{first}/verify", "").status() == 403
@@ -521,10 +518,10 @@ test "a repair changes the findings only once a surveyor verifies it" {
     second = ship.report_repair(hole).int_at("id")
     waiting = ship.surveyor.client.get("{ship.url}/repairs?status=reported")
     expect waiting.int_at("items.size") == 1 and waiting.int_at("items.0.id") == second
-    expect engine_floods_at(ship, hold) == "400"
+    expect ship.engine_floods_at(hold) == "400"
 
     expect ship.verify(second).int_at("decided_by") == ship.surveyor.id
-    expect engine_floods_at(ship, hold) == "null"
+    expect ship.engine_floods_at(hold) == "null"
     expect ship.report_repair(hole).status() == 409
   })
 }
@@ -551,10 +548,10 @@ test "a repair that fails later needs a new one" {
     expect ship.inspect(hole, "watertight").status() == 200
     expect ship.inspect(hole, "open").status() == 200
     expect ship.verify(repair).status() == 409 and ship.inspect(hole, "watertight").status() == 409
-    expect engine_floods_at(ship, hold) == "400"
+    expect ship.engine_floods_at(hold) == "400"
 
     expect ship.verify(ship.report_repair(hole).int_at("id")).status() == 200
-    expect engine_floods_at(ship, hold) == "null"
+    expect ship.engine_floods_at(hold) == "null"
   })
 }
 
@@ -566,9 +563,9 @@ test "after a repair has failed, reporting and rejecting the next leaves the ope
     failed = ship.owner.client.get("{ship.url}/openings").json_at("items")
 
     second = ship.report_repair(hole).int_at("id")
-    expect engine_floods_at(ship, hold) == "400"
+    expect ship.engine_floods_at(hold) == "400"
     expect ship.reject(second).status() == 200
-    expect engine_floods_at(ship, hold) == "400"
+    expect ship.engine_floods_at(hold) == "400"
     expect ship.owner.client.get("{ship.url}/openings").json_at("items") == failed
   })
 }
@@ -579,7 +576,7 @@ test "rejecting a door's repair doesn't undo an inspection that found it waterti
     repair = ship.report_repair(door).int_at("id")
     expect ship.inspect(door, "watertight").status() == 200
     expect ship.reject(repair).status() == 200
-    expect engine_floods_at(ship, hold) == "null"
+    expect ship.engine_floods_at(hold) == "null"
   })
 }
 
@@ -595,11 +592,11 @@ test "finding an opening open rejects its waiting repair, so that the yard can r
     expect listed.int_at("items.0.decided_by") == inspected.int_at("inspected_by")
     expect listed.text_at("items.0.decided_at") == inspected.text_at("inspected_at")
     expect outcome(ship.verify(repair)) == "409 already_decided"
-    expect engine_floods_at(ship, hold) == "400" and jobs_for(ship, hold) == ["repair Cable hole"]
+    expect ship.engine_floods_at(hold) == "400" and ship.jobs_for(hold) == ["repair Cable hole"]
 
     second = ship.report_repair(hole)
     expect second.status() == 201 and ship.verify(second.int_at("id")).status() == 200
-    expect engine_floods_at(ship, hold) == "1500"
+    expect ship.engine_floods_at(hold) == "1500"
   })
 }
 
@@ -612,7 +609,7 @@ test "an inspection only rejects its own opening's repair, and only if it finds 
     expect ship.repair_statuses() == ["reported", "reported"]
     expect ship.inspect(door, "open").status() == 200
     expect ship.repair_statuses() == ["reported", "rejected"]
-    expect jobs_for(ship, hold) == ["verify Cable hole", "repair Aft door"]
+    expect ship.jobs_for(hold) == ["verify Cable hole", "repair Aft door"]
   })
 }
 
@@ -625,7 +622,7 @@ test "a hole that's found open as its repair is verified ends open" {
     expect ended == ["200", "200", "verified"]
       or ended == ["409 already_decided", "200", "rejected"]
     expect ship.owner.client.get("{ship.url}/openings").text_at("items.0.condition") == "open"
-    expect engine_floods_at(ship, hold) == "400"
+    expect ship.engine_floods_at(hold) == "400"
   })
 }
 
@@ -664,7 +661,7 @@ test "a stored repair that outlasted a failed inspection still waits, but can't 
 
     expect outcome(ship.verify(repair)) == "409 found_open_since"
     expect ship.repair_statuses() == ["reported"]
-    expect engine_floods_at(ship, hold) == "400" and jobs_for(ship, hold) == ["verify Cable hole"]
+    expect ship.engine_floods_at(hold) == "400" and ship.jobs_for(hold) == ["verify Cable hole"]
 
     reply = if each(false, true) { ship.reject(repair) } else { ship.inspect(hole, "open") }
     expect reply.status() == 200 and ship.repair_statuses() == ["rejected"]
@@ -707,7 +704,7 @@ test "when a repair is verified and rejected at once, one wins and the findings 
     (repair, other) = (ship.report_repair(hole).int_at("id"), ship.with_another_surveyor())
     outcomes = race(() => ship.verify(repair), () => other.reject(repair))
     expect outcomes.sorted() == ["200", "409 already_decided"]
-    expect engine_floods_at(ship, hold) == if outcomes[0] == "200" { "null" } else { "400" }
+    expect ship.engine_floods_at(hold) == if outcomes[0] == "200" { "null" } else { "400" }
   })
 }
 
@@ -726,7 +723,7 @@ test "a repaired hole that's found open stays open, whatever another surveyor fi
     }))
 
     expect statuses[finder] == 200 and statuses[1 - finder] is 200 | 409
-    expect engine_floods_at(ship, hold) == "400"
+    expect ship.engine_floods_at(hold) == "400"
   })
 }
 
@@ -739,7 +736,7 @@ test "a crash during a verification leaves the repair and the findings in step" 
     is_verified =
       ship.owner.client.get("{ship.url}/repairs").text_at("items.0.status") == "verified"
     expect is_verified or reply.end is not :status(200)
-    expect engine_floods_at(ship, hold) == if is_verified { "null" } else { "400" }
+    expect ship.engine_floods_at(hold) == if is_verified { "null" } else { "400" }
   })
 }
 
@@ -818,7 +815,7 @@ test "the ranking's rise is what the findings show once that repair is verified"
     repair = ship.report_repair(hole).int_at("id")
     expect owner.get("{url}?leak={hold}").json_at("repairs") == before
     _ = ship.verify(repair)
-    expect engine_floods_at(ship, hold) == "1500"
+    expect ship.engine_floods_at(hold) == "1500"
 
     after = owner.get(url)
     expect after.int_at("repairs.size") == 1 and after.int_at("repairs.0.opening_id") == door
@@ -913,7 +910,7 @@ test "a compartment floods if its flood height is at or below the water height" 
     Trawler { ship, ids } = trawler.add()
     before = ship.findings(ids["Hold"])
     expect before.json_at("water_mm") == "null"
-    expect trawler.floods(before) == [
+    expect replies.floods(before) == [
       "Engine room null", "Lazarette null", "Forepeak null", "Accommodation null",
       "Wheelhouse null",
     ]
@@ -921,7 +918,7 @@ test "a compartment floods if its flood height is at or below the water height" 
     _ = ship.set_water(900)
     at_900 = ship.findings(ids["Hold"])
     expect at_900.int_at("water_mm") == 900
-    expect trawler.floods(at_900) == [
+    expect replies.floods(at_900) == [
       "Engine room true", "Lazarette true", "Forepeak true", "Accommodation true",
       "Wheelhouse false",
     ]
@@ -930,7 +927,7 @@ test "a compartment floods if its flood height is at or below the water height" 
     expect at_900.json_at("compartments.4.path") == before.json_at("compartments.4.path")
 
     _ = ship.set_water(899)
-    expect trawler.floods(ship.findings(ids["Hold"])) == [
+    expect replies.floods(ship.findings(ids["Hold"])) == [
       "Engine room true",
       "Lazarette true",
       "Forepeak false",
@@ -946,7 +943,7 @@ test "the ranking only counts threats at or below the water height" {
     in_hold = "leak={ids["Hold"]}"
     unlimited = ship.ranking(in_hold)
     expect unlimited.json_at("water_mm") == "null"
-    expect trawler.gains(unlimited)[..3] == ["Forward door 1 0", "Trunk 1 0", "Shaft gland 0 1250"]
+    expect replies.gains(unlimited)[..3] == ["Forward door 1 0", "Trunk 1 0", "Shaft gland 0 1250"]
 
     no_gain: List<Text> = [
       "Limber hole 0 0",
@@ -963,10 +960,10 @@ test "the ranking only counts threats at or below the water height" {
       _ = ship.set_water(water_mm)
       ranking = ship.ranking(in_hold)
       expect ranking.int_at("water_mm") == water_mm
-      expect trawler.gains(ranking)[0] == best and trawler.gains(ranking)[1..] == no_gain
+      expect replies.gains(ranking)[0] == best and replies.gains(ranking)[1..] == no_gain
     }
 
-    anywhere = trawler.gains(ship.ranking())
+    anywhere = replies.gains(ship.ranking())
     expect anywhere[..3] == ["Shaft gland 5 0", "Forward door 4 0", "Limber hole 2 0"]
     expect anywhere.size == 9 and anywhere[3..].all(line => line.ends_with(" 0 0"))
   })
@@ -1048,7 +1045,7 @@ test "the plan seals every way into the engine room that's under water" {
 
     for (water_mm, jobs, still_floods) in cases {
       plan = ship.plan("{in_hold}&water_mm={water_mm}")
-      expect trawler.jobs(plan) == jobs and trawler.still_floods(plan) == still_floods
+      expect replies.jobs(plan) == jobs and replies.still_floods(plan) == still_floods
       expect plan.int_at("water_mm") == water_mm
     }
 
@@ -1064,21 +1061,21 @@ test "the plan follows the work, until the machinery stays dry" {
     (findings, ranking) = (ship.findings(hold), ship.ranking(in_hold))
 
     repair = ship.report_repair(ids["Pipe gap"]).int_at("id")
-    expect trawler.jobs(ship.plan(in_hold))[0] == "verify Pipe gap"
+    expect replies.jobs(ship.plan(in_hold))[0] == "verify Pipe gap"
     expect ship.findings(hold).body == findings.body and ship.ranking(in_hold).body == ranking.body
     _ = ship.reject(repair)
     _ = ship.inspect(ids["Engine door"], "open")
-    expect trawler.jobs(ship.plan(in_hold)) == engine_room_holes + ["repair Engine door"]
+    expect replies.jobs(ship.plan(in_hold)) == engine_room_holes + ["repair Engine door"]
 
     names = ["Pipe gap", "Port cable", "Starboard cable", "Engine door"]
     repairs = names.map(name => ship.report_repair(ids[name]).int_at("id"))
     for at, id in repairs {
       expect ship.verify(id).status() == 200
       left: List<Text> = names[at + 1..].map(name => "verify {name}")
-      expect trawler.jobs(ship.plan(in_hold)) == left
+      expect replies.jobs(ship.plan(in_hold)) == left
     }
 
-    expect trawler.floods(ship.findings(hold)) == [
+    expect replies.floods(ship.findings(hold)) == [
       "Forepeak true", "Accommodation true", "Wheelhouse false", "Engine room false",
       "Lazarette false",
     ]
@@ -1090,25 +1087,18 @@ test "the plan covers the leak that's named, or else a leak anywhere" {
     Trawler { ship, ids } = trawler.add()
     _ = ship.set_water(1_500)
     anywhere = ship.plan()
-    expect trawler.jobs(anywhere)
+    expect replies.jobs(anywhere)
       == engine_room_holes + ["repair Shaft gland", "inspect Engine door"]
     expect anywhere.json_at("still_floods") == "null"
 
     aft = ship.plan("leak={ids["Engine room"]}")
-    expect trawler.jobs(aft) == ["repair Shaft gland"]
-    expect trawler.still_floods(aft) == ["Forepeak", "Accommodation", "Hold"]
+    expect replies.jobs(aft) == ["repair Shaft gland"]
+    expect replies.still_floods(aft) == ["Forepeak", "Accommodation", "Hold"]
 
     forward = ship.plan("leak={ids["Forepeak"]}")
-    expect trawler.jobs(forward) == ["inspect Forward door"]
-    expect trawler.still_floods(forward) == ["Accommodation"]
+    expect replies.jobs(forward) == ["inspect Forward door"]
+    expect replies.still_floods(forward) == ["Accommodation"]
   })
-}
-
-fn job_ids(plan: Reply) -> List<(Text, Int)> {
-  List.filled_by(
-    plan.int_at("jobs.size"),
-    at => (plan.text_at("jobs.{at}.job"), plan.int_at("jobs.{at}.opening_id")),
-  )
 }
 
 test "the plan moves to repairs that are waiting, once they're enough" {
@@ -1121,18 +1111,18 @@ test "the plan moves to repairs that are waiting, once they're enough" {
     _ = ship.set_water(500)
 
     before = ship.plan("leak={a}")
-    expect job_ids(before) == [("repair", middle)] and trawler.still_floods(before) == ["B"]
+    expect replies.job_ids(before) == [("repair", middle)] and replies.still_floods(before) == ["B"]
     _ = ship.report_repair(first)
     expect ship.plan("leak={a}").body == before.body
 
     _ = ship.report_repair(second)
     near = ship.plan("leak={a}")
-    expect job_ids(near) == [("verify", first), ("verify", second)]
-    expect trawler.still_floods(near).is_empty()
+    expect replies.job_ids(near) == [("verify", first), ("verify", second)]
+    expect replies.still_floods(near).is_empty()
 
     _ = ship.report_repair(last)
     far = ship.plan("leak={a}")
-    expect job_ids(far) == [("verify", last)] and trawler.still_floods(far) == ["B", "C"]
+    expect replies.job_ids(far) == [("verify", last)] and replies.still_floods(far) == ["B", "C"]
   })
 }
 
@@ -1143,7 +1133,7 @@ test "a sister gets the survey in order, under new ids, with the same findings a
     Sisters { tui, kea } = sisters.add()
     reply = kea.copy_from(tui.id())
     expect reply.status() == 200 and reply.body == `{"compartments":4,"openings":3}`
-    expect sisters.survey(kea) == [
+    expect kea.survey() == [
       "Hold: empty",
       "Engine room: Engine",
       "Lazarette: Steering gear",
@@ -1153,16 +1143,16 @@ test "a sister gets the survey in order, under new ids, with the same findings a
       "Shaft gland: open hole, Engine room to Lazarette, at 450",
     ]
 
-    ids = sisters.ids(kea)
-    expect sisters.ids(tui).all((name, id) => ids[name] != id)
-    expect sisters.flooding(kea) == ["Engine room 400", "Lazarette 450", "Void null"]
+    ids = kea.ids()
+    expect tui.ids().all((name, id) => ids[name] != id)
+    expect kea.flooding() == ["Engine room 400", "Lazarette 450", "Void null"]
     findings = kea.findings(ids["Hold"])
     for at, (opening, into) in [("Cable hole", "Engine room"), ("Shaft gland", "Lazarette")] {
       expect findings.int_at("compartments.1.path.{at}.opening_id") == ids[opening]
       expect findings.int_at("compartments.1.path.{at}.into_compartment_id") == ids[into]
     }
 
-    expect trawler.gains(kea.ranking("leak={ids["Hold"]}"))
+    expect replies.gains(kea.ranking("leak={ids["Hold"]}"))
       == ["Shaft gland 1 0", "Cable hole 0 2150", "Aft door 0 0"]
   })
 }
@@ -1172,14 +1162,14 @@ test "after a copy, work on either vessel changes nothing in the other" {
     Sisters { tui, kea } = sisters.add()
     expect kea.copy_from(tui.id()).status() == 200
     surveyor = kea.surveyor.client
-    cable = "{kea.url}/openings/{sisters.ids(kea)["Cable hole"]}"
+    cable = "{kea.url}/openings/{kea.ids()["Cable hole"]}"
     expect surveyor.patch(cable, `{"height_mm":600}`).status() == 200
-    expect sisters.flooding(kea) == ["Engine room 600", "Lazarette 600", "Void null"]
-    expect sisters.flooding(tui) == ["Engine room 400", "Lazarette 450", "Void null"]
+    expect kea.flooding() == ["Engine room 600", "Lazarette 600", "Void null"]
+    expect tui.flooding() == ["Engine room 400", "Lazarette 450", "Void null"]
 
-    expect surveyor.delete("{tui.url}/openings/{sisters.ids(tui)["Shaft gland"]}").status() == 204
-    expect sisters.flooding(tui) == ["Engine room 400", "Lazarette null", "Void null"]
-    expect sisters.flooding(kea) == ["Engine room 600", "Lazarette 600", "Void null"]
+    expect surveyor.delete("{tui.url}/openings/{tui.ids()["Shaft gland"]}").status() == 204
+    expect tui.flooding() == ["Engine room 400", "Lazarette null", "Void null"]
+    expect kea.flooding() == ["Engine room 600", "Lazarette 600", "Void null"]
   })
 }
 
@@ -1189,39 +1179,37 @@ test "a copy leaves out repairs, parties and the water height, and leaves the fi
     expect tui.set_water(1_800).status() == 200
     (water, yard) = (kea.set_water(1_000), add_person("second yard", "boatyard"))
     tui.engage(yard)
-    expect Ship { ..copy tui, yard }.report_repair(sisters.ids(tui)["Cable hole"]).status() == 201
+    expect Ship { ..copy tui, yard }.report_repair(tui.ids()["Cable hole"]).status() == 201
 
-    before = sisters.records(tui)
+    before = tui.records()
     expect kea.copy_from(tui.id()).status() == 200
-    expect sisters.records(tui) == before
+    expect tui.records() == before
     expect kea.owner.client.get("/vessels").text_at("items.1.name") == "Kea"
     expect kea.owner.client.get("{kea.url}/repairs").int_at("items.size") == 0
     expect kea.water().body == water.body and water.int_at("height_mm") == 1_000
     expect yard.client.get("{kea.url}/openings").status() == 404
-    expect trawler.jobs(kea.plan("leak={sisters.ids(kea)["Hold"]}")) == ["repair Cable hole"]
-    expect trawler.jobs(tui.plan("leak={sisters.ids(tui)["Hold"]}"))
-      == ["verify Cable hole", "inspect Aft door"]
+    expect kea.jobs_for(kea.ids()["Hold"]) == ["repair Cable hole"]
+    expect tui.jobs_for(tui.ids()["Hold"]) == ["verify Cable hole", "inspect Aft door"]
   })
 }
 
 test "the first vessel's inspections and verified repairs seal nothing in its sister" {
   with_server(() => {
     Sisters { tui, kea } = sisters.add()
-    (ids, as_recorded) = (sisters.ids(tui), sisters.survey(tui))
+    (ids, as_recorded) = (tui.ids(), tui.survey())
     expect tui.verify(tui.report_repair(ids["Cable hole"]).int_at("id")).status() == 200
     expect tui.inspect(ids["Aft door"], each("watertight", "open")).status() == 200
     expect tui.inspect(ids["Shaft gland"], "open").status() == 200
 
-    before = sisters.records(tui)
+    before = tui.records()
     expect kea.copy_from(tui.id()).status() == 200
-    expect sisters.survey(kea) == as_recorded and sisters.records(tui) == before
+    expect kea.survey() == as_recorded and tui.records() == before
     listed = kea.owner.client.get("{kea.url}/openings").body
     expect listed.count(`"inspected_by":null,"inspected_at":null`) == 3
-    expect sisters.flooding(kea) == ["Engine room 400", "Lazarette 450", "Void null"]
+    expect kea.flooding() == ["Engine room 400", "Lazarette 450", "Void null"]
 
-    expect kea.verify(kea.report_repair(sisters.ids(kea)["Cable hole"]).int_at("id")).status()
-      == 200
-    expect sisters.flooding(kea) == ["Engine room 1500", "Lazarette 1500", "Void null"]
+    expect kea.verify(kea.report_repair(kea.ids()["Cable hole"]).int_at("id")).status() == 200
+    expect kea.flooding() == ["Engine room 1500", "Lazarette 1500", "Void null"]
   })
 }
 
@@ -1282,7 +1270,7 @@ test "a copy isn't made on top of a survey, and a repeat of one gets the same re
     (first, repeat) = (keyed.copy_from(tui.id()), keyed.copy_from(tui.id()))
     expect first.status() == 200 and repeat.status() == 200 and repeat.body == first.body
     expect outcome(kea.copy_from(tui.id())) == "409 survey_exists"
-    expect sisters.survey(kea) == sisters.survey(tui)
+    expect kea.survey() == tui.survey()
   })
 }
 
@@ -1313,7 +1301,7 @@ test "of two surveyors who copy to one sister at once, one is refused" {
     tui.engage(other.surveyor)
     outcomes = race(() => kea.copy_from(tui.id()), () => other.copy_from(tui.id()))
     expect outcomes.sorted() == ["200", "409 survey_exists"]
-    expect sisters.survey(kea) == sisters.survey(tui)
+    expect kea.survey() == tui.survey()
   })
 }
 
@@ -1323,9 +1311,9 @@ test "a copy doesn't land on a compartment that's recorded at the same time" {
     other = kea.with_another_surveyor()
     outcomes = race(() => kea.copy_from(tui.id()), () => other.record_compartment("hold"))
     if outcomes[0] == "200" {
-      expect outcomes[1] == "409 name_taken" and sisters.survey(kea) == sisters.survey(tui)
+      expect outcomes[1] == "409 name_taken" and kea.survey() == tui.survey()
     } else {
-      expect outcomes == ["409 survey_exists", "201"] and sisters.survey(kea) == ["hold: empty"]
+      expect outcomes == ["409 survey_exists", "201"] and kea.survey() == ["hold: empty"]
     }
   })
 }
@@ -1363,7 +1351,7 @@ test "a copy is of one moment, even if the first vessel changes meanwhile" {
     tui = sisters.add().tui
     var had_change = Set<Bool>()
     for step in 0..40 {
-      (kea, before) = (tui.add_sister("Kea"), sisters.survey(tui))
+      (kea, before) = (tui.add_sister("Kea"), tui.survey())
       status = copy_during(kea, tui, 20ms * step, () => {
         expect is_accepted([
           "update compartment set name = name || '+'",
@@ -1371,8 +1359,8 @@ test "a copy is of one moment, even if the first vessel changes meanwhile" {
         ])
       })
 
-      copied = sisters.survey(kea)
-      expect status == 200 and (copied == before or copied == sisters.survey(tui))
+      copied = kea.survey()
+      expect status == 200 and (copied == before or copied == tui.survey())
       had_change.add(copied != before)
     }
 
@@ -1392,7 +1380,7 @@ test "a surveyor who's dismissed from the first vessel meanwhile copies all of i
         expect tui.owner.client.delete("{tui.url}/parties/{tui.surveyor.id}").status() == 204
       })
 
-      expect sisters.survey(kea) == if status == 200 { sisters.survey(tui) } else { [] }
+      expect kea.survey() == if status == 200 { tui.survey() } else { [] }
       statuses.add(status)
     }
 
@@ -1404,11 +1392,11 @@ test "a crash during a copy leaves all of it or none, and the first vessel as it
   set_time_limit(5m)
   with_server(() => {
     Sisters { tui, kea } = sisters.add()
-    before = sisters.records(tui)
+    before = tui.records()
     reply = simulate(() => kea.copy_from(tui.id()))
-    copied = sisters.survey(kea)
-    expect copied == sisters.survey(tui) or (copied.is_empty() and reply.end is not :status(200))
-    expect sisters.records(tui) == before
+    copied = kea.survey()
+    expect copied == tui.survey() or (copied.is_empty() and reply.end is not :status(200))
+    expect tui.records() == before
   })
 }
 
@@ -1423,11 +1411,11 @@ test "a verification with a body is refused, and seals nothing" {
     }
 
     expect ship.repair_statuses() == ["reported"]
-    expect engine_floods_at(ship, hold) == "400" and jobs_for(ship, hold) == ["verify Cable hole"]
+    expect ship.engine_floods_at(hold) == "400" and ship.jobs_for(hold) == ["verify Cable hole"]
     expect ship.owner.client.post(url, `{"height_mm":600}`).status() == 403
 
     expect ship.surveyor.client.post(url, `{}`).status() == 200
-    expect engine_floods_at(ship, hold) == "1500" and jobs_for(ship, hold) == []
+    expect ship.engine_floods_at(hold) == "1500" and ship.jobs_for(hold) == []
   })
 }
 
@@ -1441,10 +1429,6 @@ test "a body stops a surveyor from being engaged, and the water height from bein
     expect ship.water().int_at("height_mm") == 1_000
     expect ship.owner.client.put(party, "").status() == 204 and ship.clear_water().status() == 204
   })
-}
-
-fn expect_unknown_name(reply: Reply, name: Str) {
-  expect outcome(reply) == "400 unknown_name" and reply.text_at("field") == name
 }
 
 test "a query's unknown name is refused, and only the plan takes a water height" {
@@ -1464,7 +1448,7 @@ test "a query's unknown name is refused, and only the plan takes a water height"
       expect stranger.client.get("{ship.url}/{path}").status() == 404
     }
 
-    expect trawler.jobs(ship.plan("leak={hold}&water_mm=1800"))
+    expect replies.jobs(ship.plan("leak={hold}&water_mm=1800"))
       == ["repair Cable hole", "inspect Aft door"]
     page = ship.owner.client.get("{ship.url}/openings?limit=1")
     expect page.int_at("items.size") == 1 and page.text_at("items.0.name") == "Cable hole"
@@ -1562,9 +1546,9 @@ test "every route refuses exactly the query names that it doesn't take, and save
 test "whoever may not call a route is told so first, whatever else they send" {
   with_server(() => {
     ship = add_launch().ship
-    people = [ship.owner, ship.surveyor, ship.yard, add_person("kim", "surveyor")]
+    callers = [ship.owner, ship.surveyor, ship.yard, add_person("kim", "surveyor")]
     for route in signed_in_routes() {
-      for client in people.map(it => it.client) + [admin(), anonymous()] {
+      for client in callers.map(it => it.client) + [admin(), anonymous()] {
         if client.name == route.caller(ship).name { continue }
 
         (method, path, body) = (route.method, route.path, `{"name":"Kea"}`)
@@ -1659,7 +1643,7 @@ test "a surveyor's replaced token can't finish verifying a repair" {
     HoledShip { ship, hold, hole } = add_holed_ship()
     path = "{ship.url}/repairs/{ship.report_repair(hole).int_at("id")}/verify"
     expect send_as_token_is_replaced(ship.surveyor, "POST", path) == 401
-    expect engine_floods_at(ship, hold) == "400"
+    expect ship.engine_floods_at(hold) == "400"
   })
 }
 
@@ -1678,7 +1662,7 @@ test "no route serves a token that was replaced while its request was on the way
     var let_in = List<Text>()
     for Route { method, path } in signed_in_routes() {
       id = if path.starts_with("/accounts") { kim.id } else { ship.surveyor.id }
-      status = send_as_token_is_replaced(scenes.sign_in("thief", id), method, path)
+      status = send_as_token_is_replaced(people.sign_in("thief", id), method, path)
       if status != 401 { let_in.push("{method} {path}") }
     }
 
@@ -1700,7 +1684,7 @@ test "nothing is saved under a token once its replacement has been answered" {
     scenarios.set_peer("sql", :slow(20ms))
     var statuses = Set<Int>()
     for delay in 0..30 {
-      thief = scenes.sign_in("thief", id).client
+      thief = people.sign_in("thief", id).client
       [status, saved_by_then] = tasks.map_index(2, i => if i == 0 {
         scenarios.wait(10ms * delay)
         thief.post(path, "\{\"name\":\"{delay}\"{fields}}").status()

@@ -1,5 +1,5 @@
 import random
-import ./model { Gap, LowHeight, Place, compartment_count, compartments_with, opening }
+import ./testing/model { Gap, LowHeight, Place, compartment_count, compartments_with, opening }
 
 fn summary(plan: Plan) -> List<(Int, Text)> {
   plan.jobs.map(job => (job.opening_id, "{job.job.name}"))

@@ -1,5 +1,5 @@
 import random
-import ./model { Gap, LowHeight, Place, compartment_count, compartments_with, opening }
+import ./testing/model { Gap, LowHeight, Place, compartment_count, compartments_with, opening }
 
 fn summary(ranking: [Candidate]) -> List<(Int, Int, Int)> {
   ranking.map(

@@ -2,9 +2,9 @@
 // The lists follow SPEC.md and NOTES.md, and call nothing of the code's.
 import json { Json }
 import ./model
-import ./scenes { Ship, outcome }
-import ./sisters
-import ./survey { Condition, Kind, Opening, Verdict }
+import ./replies { outcome }
+import ./ships { Ship }
+import ../survey { Condition, Kind, Opening, Verdict }
 
 // With so few of each, actions keep coming back to the same opening, and heights often tie.
 const room_count = 4
@@ -46,12 +46,12 @@ data Played {
 
 pub fn play(turns: [Turn]) {
   // A neighbor's rows mustn't get into the findings. They also keep ids apart from positions.
-  neighbor = scenes.add_ship("Kea")
+  neighbor = ships.add_ship("Kea")
   (hold, engine) = (neighbor.add_compartment("Hold"), neighbor.add_compartment("Aft", "Engine"))
   _ = neighbor.report_repair(neighbor.add_opening("hole", hold, engine, -500))
   _ = neighbor.set_water(-500)
 
-  ship = scenes.add_ship("Tui")
+  ship = ships.add_ship("Tui")
   rooms = List.filled_by(room_count, room => {
     ship.add_compartment("Room {room}", if room >= 2 { "Pump" } else { none })
   })
@@ -68,11 +68,11 @@ pub fn play(turns: [Turn]) {
   for leak in rooms { played.expect_plan(leak, 200) }
 
   // Whatever state the survey has reached, work goes on in a copy of it.
-  before = sisters.records(ship)
+  before = ship.records()
   var sister = played.copy_to_sister()
   sister.expect_conditions()
   sister.take_turns(turns.first_items(4))
-  expect sisters.records(ship) == before
+  expect ship.records() == before
 }
 
 fn Played.take_turns(edit self, turns: [Turn]) {
@@ -92,7 +92,7 @@ fn Played.copy_to_sister(self) -> Played {
   reply = ship.copy_from(@ship.id())
   expect reply.int_at("compartments") == @rooms.size and reply.int_at("openings") == @openings.size
 
-  (rooms, ids) = (sisters.ids_in(ship, "compartments"), sisters.ids_in(ship, "openings"))
+  (rooms, ids) = (ship.ids_in("compartments"), ship.ids_in("openings"))
   new_room = Map.of_pairs(List.filled_by(room_count, at => (@rooms[at], rooms[at])))
   var sister = Played { ship, rooms, essential: Set.of(@essential.map(id => new_room[id])) }
   for at, it in @openings {
@@ -232,8 +232,7 @@ fn Played.move_machinery(edit self, id: Int) {
 data Listed is Json { id: Int, height_mm: Int, condition: Condition }
 
 fn Played.expect_conditions(self) {
-  listed = @ship.owner.client.get("{@ship.url}/openings").json_at("items")
-  expect json.decode<List<Listed>>(listed)
+  expect @ship.list<Listed>("openings")
     == @openings.map(it => Listed { id: it.id, height_mm: it.height_mm, condition: it.condition })
 }
 

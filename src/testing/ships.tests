@@ -1,64 +1,8 @@
-// What the server's tests share. They run the real server beside an empty database, on a simulated
-// network and clock.
+// The requests that tests make about a vessel. Each is sent by the party whose job it is.
 import json { Json }
-import keys { FakeKeys }
-import tasks
-import server/scenarios { Reply, TestClient, as_user }
-
-const admin_token: Str = "the admin's token for tests"
-
-// The test database accepts any client, so its password is empty.
-pub fn server_keys() -> FakeKeys {
-  FakeKeys.with_keys([("DATABASE_URL", "".bytes), ("ADMIN_TOKEN", admin_token.bytes)])
-}
-
-pub fn with_token(name: Str, token: Str) -> TestClient {
-  as_user(name).with_header("authorization", "Bearer {token}")
-}
-
-pub fn admin() -> TestClient { with_token("admin", admin_token) }
-
-pub data Person { id: Int, client: TestClient }
-
-pub fn add_person(name: Str, role: Str) -> Person {
-  body = json.object().put("name", name).put("role", role).finish()
-  sign_in(name, admin().post("/accounts", body).int_at("id"))
-}
-
-pub fn sign_in(name: Str, id: Int) -> Person {
-  token = admin().post("/accounts/{id}/token", "").text_at("token")
-  Person { id, client: with_token(name, token) }
-}
-
-// A reply's status, and the code of a refusal, as in "201" or "409 over_quota".
-pub fn outcome(reply: Reply) -> Text {
-  if reply.status() < 400 { "{reply.status()}" } else { "{reply.status()} {reply.text_at("code")}" }
-}
-
-pub fn expect_name_taken(reply: Reply, by: Int, name: Str) {
-  expect outcome(reply) == "409 name_taken"
-  expect reply.text_at("error") == "compartment {by} is already named \"{name}\""
-}
-
-// Sends two requests at once, and returns their outcomes. The database is slow, so unless they take
-// turns, both read before either commits. The test runs once for each of a few head starts.
-pub fn race(one: concurrent fn() -> Reply, other: concurrent fn() -> Reply) -> List<Text> {
-  // A request would miss the race if it alone had to open a connection, or prepare its statements.
-  // So begin with a pool of connections that are all open and all new.
-  scenarios.kill()
-  scenarios.start([])
-  scenarios.set_peer("sql", :slow(20ms))
-  _ = tasks.map_index(4, _ => admin().get("/accounts"))
-
-  delays = [30ms, each(0ms, 25ms, 35ms, 60ms)]
-  outcomes = tasks.map_index(2, i => {
-    scenarios.wait(delays[i])
-    outcome(if i == 0 { one() } else { other() })
-  })
-
-  scenarios.set_peer("sql", :ok)
-  outcomes
-}
+import server/scenarios { Reply }
+import ./people { Person, add_person }
+import ./replies
 
 // A vessel, with one party in each role. `url` is the start of its routes' paths.
 pub data Ship { url: Text, owner: Person, surveyor: Person, yard: Person }
@@ -103,6 +47,8 @@ pub fn Ship.with_another_surveyor(self) -> Ship {
   Ship { ..copy self, surveyor }
 }
 
+// ## The survey
+
 pub fn Ship.record_compartment(self, name: Str, machinery: Str? = none) -> Reply {
   body = json.object().put("name", name).put("essential_machinery", machinery).finish()
   @surveyor.client.post("{@url}/compartments", body)
@@ -122,13 +68,6 @@ pub fn Ship.rename_compartment(self, id: Int, name: Str) -> Reply {
 
 pub fn Ship.remove_compartment(self, id: Int) -> Reply {
   @surveyor.client.delete("{@url}/compartments/{id}")
-}
-
-data Named is Json { name: Text }
-
-pub fn Ship.compartment_names(self) -> List<Text> {
-  listed = @owner.client.get("{@url}/compartments").json_at("items")
-  json.decode<List<Named>>(listed).map(it => it.name)
 }
 
 pub fn Ship.record_opening(
@@ -162,7 +101,7 @@ pub fn Ship.copy_from(self, vessel: Int) -> Reply {
   @surveyor.client.post("{@url}/copy", json.object().put("from", vessel).finish())
 }
 
-pub fn Ship.findings(self, leak: Int) -> Reply { @owner.client.get("{@url}/findings?leak={leak}") }
+// ## Repairs
 
 pub fn Ship.report_repair(self, opening: Int) -> Reply {
   body = json.object().put("opening_id", opening).put("description", "Welded a plate").finish()
@@ -179,11 +118,7 @@ pub fn Ship.reject(self, repair: Int) -> Reply {
 
 pub fn Ship.repairs(self) -> Reply { @owner.client.get("{@url}/repairs") }
 
-data Reported is Json { status: Text }
-
-pub fn Ship.repair_statuses(self) -> List<Text> {
-  json.decode<List<Reported>>(@repairs().json_at("items")).map(it => it.status)
-}
+// ## The water height
 
 pub fn Ship.set_water(self, height_mm: Int) -> Reply {
   @surveyor.client.put("{@url}/water", json.object().put("height_mm", height_mm).finish())
@@ -193,6 +128,78 @@ pub fn Ship.clear_water(self) -> Reply { @surveyor.client.delete("{@url}/water")
 
 pub fn Ship.water(self) -> Reply { @owner.client.get("{@url}/water") }
 
+// ## The reports
+
+pub fn Ship.findings(self, leak: Int) -> Reply { @owner.client.get("{@url}/findings?leak={leak}") }
+
+// Each compartment's name and flood height, for a leak in the Hold.
+pub fn Ship.flooding(self) -> List<Text> { replies.flood_heights(@findings(@ids()["Hold"])) }
+
+// This is for a vessel whose only other compartment is its engine room. It's "null" if that's dry.
+pub fn Ship.engine_floods_at(self, leak: Int) -> Text {
+  @findings(leak).json_at("compartments.0.flood_height_mm")
+}
+
 pub fn Ship.ranking(self, query: Str = "") -> Reply { @owner.client.get("{@url}/ranking?{query}") }
 
 pub fn Ship.plan(self, query: Str = "") -> Reply { @owner.client.get("{@url}/plan?{query}") }
+
+pub fn Ship.jobs_for(self, leak: Int) -> List<Text> { replies.jobs(@plan("leak={leak}")) }
+
+// ## Lists
+
+// The first page of one of the vessel's lists, such as "openings".
+pub fn Ship.list<T: Json + Owned>(self, path: Str) -> List<T> {
+  json.decode<List<T>>(@owner.client.get("{@url}/{path}").json_at("items"))
+}
+
+data Named is Json { id: Int, name: Text }
+
+pub fn Ship.compartment_names(self) -> List<Text> {
+  @list<Named>("compartments").map(it => it.name)
+}
+
+pub fn Ship.ids_in(self, path: Str) -> List<Int> { @list<Named>(path).map(it => it.id) }
+
+// Each compartment's and opening's id, by its name.
+pub fn Ship.ids(self) -> Map<Text, Int> {
+  Map.of(@list<Named>("compartments") + @list<Named>("openings"), it => (it.name, it.id))
+}
+
+data Reported is Json { status: Text }
+
+pub fn Ship.repair_statuses(self) -> List<Text> { @list<Reported>("repairs").map(it => it.status) }
+
+data Room is Json { id: Int, name: Text, essential_machinery: Text? }
+
+data Gap is Json {
+  name: Text,
+  kind: Text,
+  compartment_a: Int,
+  compartment_b: Int,
+  height_mm: Int,
+  condition: Text,
+}
+
+// The survey in order, with names in place of ids.
+pub fn Ship.survey(self) -> List<Text> {
+  var names = Map<Int, Text>(), lines = List<Text>()
+  for it in @list<Room>("compartments") {
+    names[it.id] = it.name
+    lines.push("{it.name}: {it.essential_machinery else "empty"}")
+  }
+
+  for it in @list<Gap>("openings") {
+    ends = "{names[it.compartment_a]} to {names[it.compartment_b]}"
+    lines.push("{it.name}: {it.condition} {it.kind}, {ends}, at {it.height_mm}")
+  }
+
+  lines
+}
+
+// All that's stored about a vessel, as its owner is shown it.
+pub fn Ship.records(self) -> List<Text> {
+  ["parties", "compartments", "openings", "repairs", "water"].map(path => {
+    @owner.client.get("{@url}/{path}").body
+  })
+}

@@ -1,6 +1,6 @@
 // A slow, plain model that's written from SPEC.md and README.md, and small vessels to try it on. It
 // calls nothing of the code's.
-import ./survey { Compartment, Condition, Height, Opening }
+import ../survey { Compartment, Condition, Height, Opening }
 
 // With so few compartments and heights, generated vessels are full of loops and ties.
 pub const compartment_count = 6

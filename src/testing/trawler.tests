@@ -1,13 +1,12 @@
 // A trawler whose engine room has four ways in from the hold, so that no one repair protects it.
 import json
-import server/scenarios { Reply }
-import ./scenes { Ship }
+import ./ships { Ship }
 
 // `ids` has each compartment's and opening's id, by its name.
 pub data Trawler { ship: Ship, ids: Map<Text, Int> }
 
 pub fn add() -> Trawler {
-  ship = scenes.add_ship("Trawler")
+  ship = ships.add_ship("Trawler")
   var ids = Map<Text, Int>()
   for name in ["Forepeak", "Accommodation", "Hold"] { ids[name] = ship.add_compartment(name) }
   for name in ["Engine room", "Lazarette", "Wheelhouse"] {
@@ -36,36 +35,4 @@ pub fn add() -> Trawler {
   }
 
   Trawler { ship, ids }
-}
-
-// ## Replies in short
-
-// Calls `describe` with the path of each item of a reply's list.
-pub fn lines(reply: Reply, list: Str, describe: fn(Str) -> Text) -> List<Text> {
-  List.filled_by(reply.int_at("{list}.size"), at => describe("{list}.{at}"))
-}
-
-pub fn floods(findings: Reply) -> List<Text> {
-  lines(
-    findings,
-    "compartments",
-    it => "{findings.text_at("{it}.name")} {findings.json_at("{it}.floods")}",
-  )
-}
-
-// Each repair's name, the threats that it removes, and its rise.
-pub fn gains(ranking: Reply) -> List<Text> {
-  lines(ranking, "repairs", it => {
-    (removed, rise) =
-      (ranking.int_at("{it}.gain.threats_removed"), ranking.int_at("{it}.gain.rise_mm"))
-    "{ranking.text_at("{it}.name")} {removed} {rise}"
-  })
-}
-
-pub fn jobs(plan: Reply) -> List<Text> {
-  lines(plan, "jobs", it => "{plan.text_at("{it}.job")} {plan.text_at("{it}.name")}")
-}
-
-pub fn still_floods(plan: Reply) -> List<Text> {
-  lines(plan, "still_floods", it => plan.text_at("{it}.name"))
 }

@@ -2,7 +2,8 @@
 // picks a room and then a way to type it, so it knows which names are the same without comparing
 // them as the code does.
 import sim
-import ./scenes { Ship, expect_name_taken }
+import ./replies { expect_name_taken }
+import ./ships { Ship }
 
 // These are all different names, though most are close.
 const rooms: List<Text> = ["hold", "hōld", "hộld", "ho ld", "ho-ld", "hσld", "hｏld"]
