@@ -7,14 +7,13 @@ import server/request_search
 import server/scenarios { Reply, anonymous }
 import server/test_db
 import server/two_worlds
+import ./testing/fleet { Launch, Sisters, Skiff, Trawler }
 import ./testing/naming
 import ./testing/played { Turn }
 import ./testing/people { Person, add_person, admin }
 import ./testing/replies { expect_name_taken, expect_unknown_name, outcome }
 import ./testing/scenes { race }
 import ./testing/ships { Ship, add_ship }
-import ./testing/sisters { Sisters }
-import ./testing/trawler { Trawler }
 
 with scenarios
 with Keys, KeyChecks = people.server_keys()
@@ -229,7 +228,7 @@ test "a name's accent counts, but not how it was typed" {
 
 test "an invisible character doesn't make a name different, and is kept as typed" {
   with_server(() => {
-    Launch { ship, hold, engine, .. } = add_launch()
+    Launch { ship, hold, engine, .. } = fleet.add_launch()
     for name in ["Hold\u{200b}", "\u{feff}hold", "Ho\u{ad}ld"] {
       expect_name_taken(ship.record_compartment(name), hold, "Hold")
       expect_name_taken(ship.rename_compartment(engine, name), hold, "Hold")
@@ -246,7 +245,7 @@ test "an invisible character doesn't make a name different, and is kept as typed
 
 test "stored names that differ by an invisible character are twins like any others" {
   with_server(() => {
-    Launch { ship, hold, engine, .. } = add_launch()
+    Launch { ship, hold, engine, .. } = fleet.add_launch()
     (twin, name) = (3, "Hold\u{200b}")
     expect is_accepted(["insert into compartment (vessel_id, name) values (1, {name})"])
     _ = ship.add_opening("hole", twin, engine, 100)
@@ -469,66 +468,42 @@ test "an owner gets each compartment's flood height, and the path to essential m
 
 test "a door counts as open until a surveyor finds it watertight" {
   with_server(() => {
-    ship = add_ship("Tui")
-    (hold, engine) = (ship.add_compartment("Hold"), ship.add_compartment("Engine room", "Engine"))
-    door = ship.add_opening("door", hold, engine, 300)
-    expect ship.findings(hold).int_at("compartments.0.flood_height_mm") == 300
+    Skiff { ship, hold, opening: door, .. } = fleet.add_skiff("door")
+    expect ship.engine_floods_at(hold) == "400"
     _ = ship.inspect(door, "watertight")
-    expect ship.findings(hold).json_at("compartments.0.flood_height_mm") == "null"
+    expect ship.engine_floods_at(hold) == "null"
     _ = ship.inspect(door, "open")
-    expect ship.findings(hold).int_at("compartments.0.flood_height_mm") == 300
+    expect ship.engine_floods_at(hold) == "400"
   })
 }
 
 // ## Repairs
 
-// A vessel whose hold floods its engine room through one opening, at 400 mm.
-data HoledShip { ship: Ship, hold: Int, hole: Int }
-
-fn add_holed_ship(kind: Str = "hole") -> HoledShip {
-  ship = add_ship("Tui")
-  (hold, engine) = (ship.add_compartment("Hold"), ship.add_compartment("Engine room", "Engine"))
-  hole = ship.add_opening(kind, hold, engine, 400)
-  HoledShip { ship, hold, hole }
-}
-
-// A cable hole at 400 mm and a door at 1,500 mm join its two rooms, and the water is at 1,000 mm.
-data Launch { ship: Ship, hold: Int, engine: Int, hole: Int, door: Int }
-
-fn add_launch() -> Launch {
-  ship = add_ship("Tui")
-  (hold, engine) = (ship.add_compartment("Hold"), ship.add_compartment("Engine room", "Engine"))
-  hole = ship.record_opening("hole", hold, engine, 400, "Cable hole").int_at("id")
-  door = ship.record_opening("door", hold, engine, 1_500, "Aft door").int_at("id")
-  expect ship.set_water(1_000).status() == 200
-  Launch { ship, hold, engine, hole, door }
-}
-
 test "a repair changes the findings only once a surveyor verifies it" {
   with_server(() => {
-    HoledShip { ship, hold, hole } = add_holed_ship(each("hole", "door"))
-    first = ship.report_repair(hole).int_at("id")
+    Skiff { ship, hold, opening, .. } = fleet.add_skiff(each("hole", "door"))
+    first = ship.report_repair(opening).int_at("id")
     expect ship.engine_floods_at(hold) == "400"
-    expect ship.report_repair(hole).status() == 409
+    expect ship.report_repair(opening).status() == 409
     expect ship.yard.client.post("{ship.url}/repairs/{first}/verify", "").status() == 403
     expect ship.owner.client.post("{ship.url}/repairs/{first}/verify", "").status() == 403
 
     expect ship.reject(first).text_at("rejected_because") == "It weeps"
     expect ship.verify(first).status() == 409
-    second = ship.report_repair(hole).int_at("id")
+    second = ship.report_repair(opening).int_at("id")
     waiting = ship.surveyor.client.get("{ship.url}/repairs?status=reported")
     expect waiting.int_at("items.size") == 1 and waiting.int_at("items.0.id") == second
     expect ship.engine_floods_at(hold) == "400"
 
     expect ship.verify(second).int_at("decided_by") == ship.surveyor.id
     expect ship.engine_floods_at(hold) == "null"
-    expect ship.report_repair(hole).status() == 409
+    expect ship.report_repair(opening).status() == 409
   })
 }
 
 test "the repairs of one status can be listed a page at a time" {
   with_server(() => {
-    Launch { ship, hole, door, .. } = add_launch()
+    Launch { ship, hole, door, .. } = fleet.add_launch()
     ids = [hole, door].map(opening => ship.report_repair(opening).int_at("id"))
     _ = ship.reject(ids[1])
     last = ship.report_repair(door).int_at("id")
@@ -542,7 +517,7 @@ test "the repairs of one status can be listed a page at a time" {
 
 test "a repair that fails later needs a new one" {
   with_server(() => {
-    HoledShip { ship, hold, hole } = add_holed_ship()
+    Skiff { ship, hold, opening: hole, .. } = fleet.add_skiff("hole")
     repair = ship.report_repair(hole).int_at("id")
     expect ship.verify(repair).status() == 200
     expect ship.inspect(hole, "watertight").status() == 200
@@ -557,12 +532,12 @@ test "a repair that fails later needs a new one" {
 
 test "after a repair has failed, reporting and rejecting the next leaves the opening as it was" {
   with_server(() => {
-    HoledShip { ship, hold, hole } = add_holed_ship(each("hole", "door"))
-    expect ship.verify(ship.report_repair(hole).int_at("id")).status() == 200
-    expect ship.inspect(hole, "open").status() == 200
+    Skiff { ship, hold, opening, .. } = fleet.add_skiff(each("hole", "door"))
+    expect ship.verify(ship.report_repair(opening).int_at("id")).status() == 200
+    expect ship.inspect(opening, "open").status() == 200
     failed = ship.owner.client.get("{ship.url}/openings").json_at("items")
 
-    second = ship.report_repair(hole).int_at("id")
+    second = ship.report_repair(opening).int_at("id")
     expect ship.engine_floods_at(hold) == "400"
     expect ship.reject(second).status() == 200
     expect ship.engine_floods_at(hold) == "400"
@@ -572,7 +547,7 @@ test "after a repair has failed, reporting and rejecting the next leaves the ope
 
 test "rejecting a door's repair doesn't undo an inspection that found it watertight" {
   with_server(() => {
-    HoledShip { ship, hold, hole: door } = add_holed_ship("door")
+    Skiff { ship, hold, opening: door, .. } = fleet.add_skiff("door")
     repair = ship.report_repair(door).int_at("id")
     expect ship.inspect(door, "watertight").status() == 200
     expect ship.reject(repair).status() == 200
@@ -582,7 +557,7 @@ test "rejecting a door's repair doesn't undo an inspection that found it waterti
 
 test "finding an opening open rejects its waiting repair, so that the yard can report another" {
   with_server(() => {
-    Launch { ship, hold, hole, .. } = add_launch()
+    Launch { ship, hold, hole, .. } = fleet.add_launch()
     repair = ship.report_repair(hole).int_at("id")
     inspected = ship.inspect(hole, "open")
     expect inspected.status() == 200 and ship.repair_statuses() == ["rejected"]
@@ -602,7 +577,7 @@ test "finding an opening open rejects its waiting repair, so that the yard can r
 
 test "an inspection only rejects its own opening's repair, and only if it finds it open" {
   with_server(() => {
-    Launch { ship, hold, hole, door, .. } = add_launch()
+    Launch { ship, hold, hole, door, .. } = fleet.add_launch()
     _ = ship.set_water(1_800)
     for opening in [hole, door] { _ = ship.report_repair(opening) }
     expect ship.inspect(door, "watertight").status() == 200
@@ -615,7 +590,7 @@ test "an inspection only rejects its own opening's repair, and only if it finds 
 
 test "a hole that's found open as its repair is verified ends open" {
   with_server(() => {
-    Launch { ship, hold, hole, .. } = add_launch()
+    Launch { ship, hold, hole, .. } = fleet.add_launch()
     (repair, other) = (ship.report_repair(hole).int_at("id"), ship.with_another_surveyor())
     outcomes = race(() => ship.verify(repair), () => other.inspect(hole, "open"))
     ended = outcomes + ship.repair_statuses()
@@ -628,7 +603,7 @@ test "a hole that's found open as its repair is verified ends open" {
 
 test "a repair that's reported as its hole is found open is rejected, or else can be verified" {
   with_server(() => {
-    Launch { ship, hole, .. } = add_launch()
+    Launch { ship, hole, .. } = fleet.add_launch()
     outcomes = race(() => ship.report_repair(hole), () => ship.inspect(hole, "open"))
     expect outcomes == ["201", "200"]
     is_waiting = ship.repair_statuses() == ["reported"]
@@ -641,7 +616,7 @@ test "a repair that's reported as its hole is found open is rejected, or else ca
 test "a crash during a failed inspection saves both it and the rejection, or neither" {
   set_time_limit(5m)
   with_server(() => {
-    HoledShip { ship, hole: door, .. } = add_holed_ship("door")
+    Skiff { ship, opening: door, .. } = fleet.add_skiff("door")
     _ = ship.report_repair(door)
     reply = simulate(() => ship.inspect(door, "open"))
     is_saved = ship.owner.client.get("{ship.url}/openings").text_at("items.0.condition") == "open"
@@ -652,7 +627,7 @@ test "a crash during a failed inspection saves both it and the rejection, or nei
 
 test "a stored repair that outlasted a failed inspection still waits, but can't seal its opening" {
   with_server(() => {
-    Launch { ship, hold, hole, .. } = add_launch()
+    Launch { ship, hold, hole, .. } = fleet.add_launch()
     repair = ship.report_repair(hole).int_at("id")
     scenarios.wait(1s)
     expect is_accepted([
@@ -670,7 +645,7 @@ test "a stored repair that outlasted a failed inspection still waits, but can't 
 
 test "an opening can be removed with its repairs, unless one was verified" {
   with_server(() => {
-    HoledShip { ship, hole, .. } = add_holed_ship()
+    Skiff { ship, opening: hole, .. } = fleet.add_skiff("hole")
     (repair, is_verified) = (ship.report_repair(hole).int_at("id"), each(false, true))
     if is_verified { _ = ship.verify(repair) }
     removal = ship.surveyor.client.delete("{ship.url}/openings/{hole}")
@@ -682,7 +657,7 @@ test "an opening can be removed with its repairs, unless one was verified" {
 
 test "a verified repair keeps its opening, and the refusal has a code" {
   with_server(() => {
-    Launch { ship, hole, door, .. } = add_launch()
+    Launch { ship, hole, door, .. } = fleet.add_launch()
     (surveyor, url) = (ship.surveyor.client, "{ship.url}/openings")
     _ = ship.verify(ship.report_repair(hole).int_at("id"))
     expect outcome(surveyor.delete("{url}/{hole}")) == "409 has_verified_repair"
@@ -700,7 +675,7 @@ test "a verified repair keeps its opening, and the refusal has a code" {
 
 test "when a repair is verified and rejected at once, one wins and the findings follow it" {
   with_server(() => {
-    HoledShip { ship, hold, hole } = add_holed_ship()
+    Skiff { ship, hold, opening: hole, .. } = fleet.add_skiff("hole")
     (repair, other) = (ship.report_repair(hole).int_at("id"), ship.with_another_surveyor())
     outcomes = race(() => ship.verify(repair), () => other.reject(repair))
     expect outcomes.sorted() == ["200", "409 already_decided"]
@@ -711,7 +686,7 @@ test "when a repair is verified and rejected at once, one wins and the findings 
 // The other inspection either comes first and is overruled, or comes second and is refused.
 test "a repaired hole that's found open stays open, whatever another surveyor finds at once" {
   with_server(() => {
-    HoledShip { ship, hold, hole } = add_holed_ship()
+    Skiff { ship, hold, opening: hole, .. } = fleet.add_skiff("hole")
     expect ship.verify(ship.report_repair(hole).int_at("id")).status() == 200
     other = ship.with_another_surveyor()
 
@@ -730,7 +705,7 @@ test "a repaired hole that's found open stays open, whatever another surveyor fi
 test "a crash during a verification leaves the repair and the findings in step" {
   set_time_limit(5m)
   with_server(() => {
-    HoledShip { ship, hold, hole } = add_holed_ship()
+    Skiff { ship, hold, opening: hole, .. } = fleet.add_skiff("hole")
     repair = ship.report_repair(hole).int_at("id")
     reply = simulate(() => ship.verify(repair))
     is_verified =
@@ -764,7 +739,7 @@ fn closing(by: Int) -> sql.Statement {
 
 test "the database itself refuses to close a hole without a surveyor's verification" {
   with_server(() => {
-    HoledShip { ship, hole, .. } = add_holed_ship()
+    Skiff { ship, opening: hole, .. } = fleet.add_skiff("hole")
     _ = ship.report_repair(hole)
     (yard, surveyor) = (ship.yard.id, ship.surveyor.id)
     expect not is_accepted([closing(surveyor)])
@@ -784,7 +759,7 @@ test "the database itself refuses to close a hole without a surveyor's verificat
 
 test "the database itself refuses to close a hole by a repair that has failed" {
   with_server(() => {
-    HoledShip { ship, hole, .. } = add_holed_ship()
+    Skiff { ship, opening: hole, .. } = fleet.add_skiff("hole")
     surveyor = ship.surveyor.id
     expect ship.verify(ship.report_repair(hole).int_at("id")).status() == 200
     expect ship.inspect(hole, "open").status() == 200
@@ -800,8 +775,8 @@ test "the database itself refuses to close a hole by a repair that has failed" {
 
 test "the ranking's rise is what the findings show once that repair is verified" {
   with_server(() => {
-    HoledShip { ship, hold, hole } = add_holed_ship()
-    door = ship.add_opening("door", hold, 2, 1_500)
+    Skiff { ship, hold, engine, opening: hole } = fleet.add_skiff("hole")
+    door = ship.add_opening("door", hold, engine, 1_500)
     (owner, url) = (ship.owner.client, "{ship.url}/ranking")
     before = owner.get("{url}?leak={hold}").json_at("repairs")
     expect before
@@ -907,7 +882,7 @@ test "a stored vessel has no water height until one is set" {
 
 test "a compartment floods if its flood height is at or below the water height" {
   with_server(() => {
-    Trawler { ship, ids } = trawler.add()
+    Trawler { ship, ids } = fleet.add_trawler()
     before = ship.findings(ids["Hold"])
     expect before.json_at("water_mm") == "null"
     expect replies.floods(before) == [
@@ -939,7 +914,7 @@ test "a compartment floods if its flood height is at or below the water height" 
 
 test "the ranking only counts threats at or below the water height" {
   with_server(() => {
-    Trawler { ship, ids } = trawler.add()
+    Trawler { ship, ids } = fleet.add_trawler()
     in_hold = "leak={ids["Hold"]}"
     unlimited = ship.ranking(in_hold)
     expect unlimited.json_at("water_mm") == "null"
@@ -973,7 +948,7 @@ test "the ranking only counts threats at or below the water height" {
 
 test "a plan needs a water height, and one that's only tried isn't saved" {
   with_server(() => {
-    Trawler { ship, .. } = trawler.add()
+    Trawler { ship, .. } = fleet.add_trawler()
     expect outcome(ship.plan()) == "409 no_water_height"
     expect ship.plan("water_mm=1500").status() == 200
     expect ship.water().body == no_water
@@ -992,7 +967,7 @@ test "a plan needs a water height, and one that's only tried isn't saved" {
 
 test "a plan refuses a bad height, and a bad leak as the ranking does" {
   with_server(() => {
-    HoledShip { ship, .. } = add_holed_ship()
+    Skiff { ship, .. } = fleet.add_skiff("hole")
     if each(false, true) { _ = ship.set_water(1_500) }
     for height in ["", "1.5", "high", "1000001", "-1000001", "99999999999999999999"] {
       expect ship.plan("water_mm={height}").status() == 400
@@ -1008,7 +983,7 @@ test "a plan refuses a bad height, and a bad leak as the ranking does" {
 
 test "a plan gives each job's opening, and what still floods" {
   with_server(() => {
-    HoledShip { ship, hold, .. } = add_holed_ship("door")
+    Skiff { ship, hold, .. } = fleet.add_skiff("door")
     _ = ship.add_opening("hole", ship.add_compartment("Void"), hold, 100)
     jobs = [
       `"jobs":[{"opening_id":1,"name":"door at 400","compartment_a":1,"compartment_b":2,`,
@@ -1031,7 +1006,7 @@ const engine_room_holes: List<Text> = [
 
 test "the plan seals every way into the engine room that's under water" {
   with_server(() => {
-    Trawler { ship, ids } = trawler.add()
+    Trawler { ship, ids } = fleet.add_trawler()
     _ = ship.set_water(1_500)
     in_hold = "leak={ids["Hold"]}"
     forward: List<Text> = ["Forepeak", "Accommodation"]
@@ -1055,7 +1030,7 @@ test "the plan seals every way into the engine room that's under water" {
 
 test "the plan follows the work, until the machinery stays dry" {
   with_server(() => {
-    Trawler { ship, ids } = trawler.add()
+    Trawler { ship, ids } = fleet.add_trawler()
     _ = ship.set_water(1_500)
     (hold, in_hold) = (ids["Hold"], "leak={ids["Hold"]}")
     (findings, ranking) = (ship.findings(hold), ship.ranking(in_hold))
@@ -1084,7 +1059,7 @@ test "the plan follows the work, until the machinery stays dry" {
 
 test "the plan covers the leak that's named, or else a leak anywhere" {
   with_server(() => {
-    Trawler { ship, ids } = trawler.add()
+    Trawler { ship, ids } = fleet.add_trawler()
     _ = ship.set_water(1_500)
     anywhere = ship.plan()
     expect replies.jobs(anywhere)
@@ -1130,7 +1105,7 @@ test "the plan moves to repairs that are waiting, once they're enough" {
 
 test "a sister gets the survey in order, under new ids, with the same findings and ranking" {
   with_server(() => {
-    Sisters { tui, kea } = sisters.add()
+    Sisters { tui, kea } = fleet.add_sisters()
     reply = kea.copy_from(tui.id())
     expect reply.status() == 200 and reply.body == `{"compartments":4,"openings":3}`
     expect kea.survey() == [
@@ -1159,7 +1134,7 @@ test "a sister gets the survey in order, under new ids, with the same findings a
 
 test "after a copy, work on either vessel changes nothing in the other" {
   with_server(() => {
-    Sisters { tui, kea } = sisters.add()
+    Sisters { tui, kea } = fleet.add_sisters()
     expect kea.copy_from(tui.id()).status() == 200
     surveyor = kea.surveyor.client
     cable = "{kea.url}/openings/{kea.ids()["Cable hole"]}"
@@ -1175,7 +1150,7 @@ test "after a copy, work on either vessel changes nothing in the other" {
 
 test "a copy leaves out repairs, parties and the water height, and leaves the first vessel alone" {
   with_server(() => {
-    Sisters { tui, kea } = sisters.add()
+    Sisters { tui, kea } = fleet.add_sisters()
     expect tui.set_water(1_800).status() == 200
     (water, yard) = (kea.set_water(1_000), add_person("second yard", "boatyard"))
     tui.engage(yard)
@@ -1195,7 +1170,7 @@ test "a copy leaves out repairs, parties and the water height, and leaves the fi
 
 test "the first vessel's inspections and verified repairs seal nothing in its sister" {
   with_server(() => {
-    Sisters { tui, kea } = sisters.add()
+    Sisters { tui, kea } = fleet.add_sisters()
     (ids, as_recorded) = (tui.ids(), tui.survey())
     expect tui.verify(tui.report_repair(ids["Cable hole"]).int_at("id")).status() == 200
     expect tui.inspect(ids["Aft door"], each("watertight", "open")).status() == 200
@@ -1215,7 +1190,7 @@ test "the first vessel's inspections and verified repairs seal nothing in its si
 
 test "only the sister's surveyor copies to it, and from another vessel, which may be empty" {
   with_server(() => {
-    Sisters { tui, kea } = sisters.add()
+    Sisters { tui, kea } = fleet.add_sisters()
     (url, stranger) = ("{kea.url}/copy", add_person("kim", "surveyor"))
     for body in [`{"from":1}`, `{}`] {
       expect kea.owner.client.post(url, body).status() == 403
@@ -1239,7 +1214,7 @@ test "only the sister's surveyor copies to it, and from another vessel, which ma
 
 test "a vessel that the surveyor isn't engaged for can't be copied, or told from a missing one" {
   with_server(() => {
-    (tui, kea) = (sisters.add().tui, add_ship("Another owner's"))
+    (tui, kea) = (fleet.add_sisters().tui, add_ship("Another owner's"))
     missing = kea.copy_from(99)
     if each("never engaged", "dismissed") == "dismissed" {
       tui.engage(kea.surveyor)
@@ -1257,7 +1232,7 @@ test "a vessel that the surveyor isn't engaged for can't be copied, or told from
 
 test "a copy isn't made on top of a survey, and a repeat of one gets the same reply" {
   with_server(() => {
-    Sisters { tui, kea } = sisters.add()
+    Sisters { tui, kea } = fleet.add_sisters()
     peak = kea.add_compartment("Forepeak")
     expect outcome(kea.copy_from(tui.id())) == "409 survey_exists"
     expect outcome(kea.copy_from(tui.add_sister("Weka").id())) == "409 survey_exists"
@@ -1296,7 +1271,7 @@ test "stored twins aren't copied until one has been renamed" {
 
 test "of two surveyors who copy to one sister at once, one is refused" {
   with_server(() => {
-    Sisters { tui, kea } = sisters.add()
+    Sisters { tui, kea } = fleet.add_sisters()
     other = kea.with_another_surveyor()
     tui.engage(other.surveyor)
     outcomes = race(() => kea.copy_from(tui.id()), () => other.copy_from(tui.id()))
@@ -1307,7 +1282,7 @@ test "of two surveyors who copy to one sister at once, one is refused" {
 
 test "a copy doesn't land on a compartment that's recorded at the same time" {
   with_server(() => {
-    Sisters { tui, kea } = sisters.add()
+    Sisters { tui, kea } = fleet.add_sisters()
     other = kea.with_another_surveyor()
     outcomes = race(() => kea.copy_from(tui.id()), () => other.record_compartment("hold"))
     if outcomes[0] == "200" {
@@ -1348,7 +1323,7 @@ fn copy_during(kea: Ship, tui: Ship, delay: Duration, work: concurrent fn()) -> 
 test "a copy is of one moment, even if the first vessel changes meanwhile" {
   set_time_limit(5m)
   with_server(() => {
-    tui = sisters.add().tui
+    tui = fleet.add_sisters().tui
     var had_change = Set<Bool>()
     for step in 0..40 {
       (kea, before) = (tui.add_sister("Kea"), tui.survey())
@@ -1371,7 +1346,7 @@ test "a copy is of one moment, even if the first vessel changes meanwhile" {
 test "a surveyor who's dismissed from the first vessel meanwhile copies all of it, or gets 404" {
   set_time_limit(5m)
   with_server(() => {
-    tui = sisters.add().tui
+    tui = fleet.add_sisters().tui
     var statuses = Set<Int>()
     for step in 0..40 {
       kea = tui.add_sister("Kea")
@@ -1391,7 +1366,7 @@ test "a surveyor who's dismissed from the first vessel meanwhile copies all of i
 test "a crash during a copy leaves all of it or none, and the first vessel as it was" {
   set_time_limit(5m)
   with_server(() => {
-    Sisters { tui, kea } = sisters.add()
+    Sisters { tui, kea } = fleet.add_sisters()
     before = tui.records()
     reply = simulate(() => kea.copy_from(tui.id()))
     copied = kea.survey()
@@ -1404,7 +1379,7 @@ test "a crash during a copy leaves all of it or none, and the first vessel as it
 
 test "a verification with a body is refused, and seals nothing" {
   with_server(() => {
-    Launch { ship, hold, hole, .. } = add_launch()
+    Launch { ship, hold, hole, .. } = fleet.add_launch()
     url = "{ship.url}/repairs/{ship.report_repair(hole).int_at("id")}/verify"
     for body in [`{"height_mm":600}`, `{"because":"still leaks"}`, "nonsense"] {
       expect ship.surveyor.client.post(url, body).status() == 400
@@ -1421,7 +1396,7 @@ test "a verification with a body is refused, and seals nothing" {
 
 test "a body stops a surveyor from being engaged, and the water height from being cleared" {
   with_server(() => {
-    (ship, kim) = (add_launch().ship, add_person("kim", "surveyor"))
+    (ship, kim) = (fleet.add_launch().ship, add_person("kim", "surveyor"))
     (party, water) = ("{ship.url}/parties/{kim.id}", "{ship.url}/water")
     expect ship.owner.client.put(party, `{"read_only":true}`).status() == 400
     expect kim.client.get(water).status() == 404
@@ -1433,7 +1408,7 @@ test "a body stops a surveyor from being engaged, and the water height from bein
 
 test "a query's unknown name is refused, and only the plan takes a water height" {
   with_server(() => {
-    Launch { ship, hold, hole, .. } = add_launch()
+    Launch { ship, hold, hole, .. } = fleet.add_launch()
     stranger = add_person("kim", "surveyor")
     slips: List<(Text, Text)> = [
       ("plan?water=1800", "water"),
@@ -1493,7 +1468,7 @@ fn stored_rows() -> Text {
 
 test "every route refuses a body that it doesn't take, and saves nothing" {
   with_server(() => {
-    Launch { ship, hole, .. } = add_launch()
+    Launch { ship, hole, .. } = fleet.add_launch()
     _ = ship.report_repair(hole)
     before = stored_rows()
     for body in [`{"extra":1}`, `{"extra":null}`, "nonsense", "[]", "null", "0", " ", `{}{}`] {
@@ -1525,7 +1500,7 @@ fn Route.query_names(self) -> List<Str> {
 
 test "every route refuses exactly the query names that it doesn't take, and saves nothing" {
   with_server(() => {
-    Launch { ship, hole, .. } = add_launch()
+    Launch { ship, hole, .. } = fleet.add_launch()
     _ = ship.report_repair(hole)
     before = stored_rows()
     for route in signed_in_routes() {
@@ -1545,7 +1520,7 @@ test "every route refuses exactly the query names that it doesn't take, and save
 
 test "whoever may not call a route is told so first, whatever else they send" {
   with_server(() => {
-    ship = add_launch().ship
+    ship = fleet.add_launch().ship
     callers = [ship.owner, ship.surveyor, ship.yard, add_person("kim", "surveyor")]
     for route in signed_in_routes() {
       for client in callers.map(it => it.client) + [admin(), anonymous()] {
@@ -1640,7 +1615,7 @@ fn send_as_token_is_replaced(sender: Person, method: Str, path: Str) -> Int {
 
 test "a surveyor's replaced token can't finish verifying a repair" {
   with_server(() => {
-    HoledShip { ship, hold, hole } = add_holed_ship()
+    Skiff { ship, hold, opening: hole, .. } = fleet.add_skiff("hole")
     path = "{ship.url}/repairs/{ship.report_repair(hole).int_at("id")}/verify"
     expect send_as_token_is_replaced(ship.surveyor, "POST", path) == 401
     expect ship.engine_floods_at(hold) == "400"
@@ -1657,7 +1632,7 @@ test "an admin's replaced token can't finish issuing itself a new one" {
 // This finds each route by itself, so it covers new ones too.
 test "no route serves a token that was replaced while its request was on the way" {
   with_server(() => {
-    HoledShip { ship, .. } = add_holed_ship()
+    Skiff { ship, .. } = fleet.add_skiff("hole")
     kim = add_person("kim", "admin")
     var let_in = List<Text>()
     for Route { method, path } in signed_in_routes() {

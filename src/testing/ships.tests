@@ -88,8 +88,17 @@ pub fn Ship.record_opening(
   @surveyor.client.post("{@url}/openings", body)
 }
 
-pub fn Ship.add_opening(self, kind: Str, a: Int, b: Int, height_mm: Int) -> Int {
-  @record_opening(kind, a, b, height_mm).int_at("id")
+pub fn Ship.add_opening(
+  self,
+  kind: Str,
+  a: Int,
+  b: Int,
+  height_mm: Int,
+  name: Text? = none,
+) -> Int {
+  reply = @record_opening(kind, a, b, height_mm, name)
+  expect reply.status() == 201
+  reply.int_at("id")
 }
 
 pub fn Ship.inspect(self, opening: Int, found: Str) -> Reply {
