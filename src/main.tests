@@ -388,15 +388,14 @@ test "an opening joins two of its vessel's compartments, at a whole number of mi
     expect ship.record_opening("hole", hold, engine, 1_000_001).status() == 400
 
     id = ship.add_opening("hole", hold, engine, -40)
-    (surveyor, url) = (ship.surveyor.client, "{ship.url}/openings/{id}")
-    expect surveyor.patch(url, `{"height_mm":12.5}`).status() == 400
-    expect surveyor.patch(url, `{"condition":"watertight"}`).status() == 400
-    expect surveyor.patch(url, `{"height_mm":125}`).status() == 200
+    expect ship.correct_opening(id, `{"height_mm":12.5}`).status() == 400
+    expect ship.correct_opening(id, `{"condition":"watertight"}`).status() == 400
+    expect ship.correct_opening(id, `{"height_mm":125}`).status() == 200
     expect ship.yard.client.get("{ship.url}/openings").int_at("items.0.height_mm") == 125
 
-    expect surveyor.delete("{ship.url}/compartments/{engine}").status() == 409
-    expect surveyor.delete(url).status() == 204
-    expect surveyor.delete("{ship.url}/compartments/{engine}").status() == 204
+    expect ship.remove_compartment(engine).status() == 409
+    expect ship.remove_opening(id).status() == 204
+    expect ship.remove_compartment(engine).status() == 204
   })
 }
 
@@ -430,12 +429,12 @@ test "an opening and the removal of its compartment can't both succeed" {
 
 test "a retry doesn't record an opening twice, even if a reply is lost" {
   with_server(() => {
-    var ship = add_ship("Tui")
+    ship = add_ship("Tui")
     (hold, engine) = (ship.add_compartment("Hold"), ship.add_compartment("Engine room"))
-    ship.surveyor.client = ship.surveyor.client.with_header("idempotency-key", "k")
-    _ = simulate(only: [:lost_reply], () => ship.record_opening("hole", hold, engine, 90))
-    expect ship.record_opening("hole", hold, engine, 90).status() == 201
-    expect ship.owner.client.get("{ship.url}/openings").int_at("items.size") == 1
+    keyed = ship.with_one_key()
+    _ = simulate(only: [:lost_reply], () => keyed.record_opening("hole", hold, engine, 90))
+    expect keyed.record_opening("hole", hold, engine, 90).status() == 201
+    expect ship.openings().int_at("items.size") == 1
   })
 }
 
@@ -482,7 +481,7 @@ test "a door counts as open until a surveyor finds it watertight" {
 test "a repair changes the findings only once a surveyor verifies it" {
   with_server(() => {
     Skiff { ship, hold, opening, .. } = fleet.add_skiff(each("hole", "door"))
-    first = ship.report_repair(opening).int_at("id")
+    first = ship.add_repair(opening)
     expect ship.engine_floods_at(hold) == "400"
     expect ship.report_repair(opening).status() == 409
     expect ship.yard.client.post("{ship.url}/repairs/{first}/verify", "").status() == 403
@@ -490,7 +489,7 @@ test "a repair changes the findings only once a surveyor verifies it" {
 
     expect ship.reject(first).text_at("rejected_because") == "It weeps"
     expect ship.verify(first).status() == 409
-    second = ship.report_repair(opening).int_at("id")
+    second = ship.add_repair(opening)
     waiting = ship.surveyor.client.get("{ship.url}/repairs?status=reported")
     expect waiting.int_at("items.size") == 1 and waiting.int_at("items.0.id") == second
     expect ship.engine_floods_at(hold) == "400"
@@ -504,9 +503,9 @@ test "a repair changes the findings only once a surveyor verifies it" {
 test "the repairs of one status can be listed a page at a time" {
   with_server(() => {
     Launch { ship, hole, door, .. } = fleet.add_launch()
-    ids = [hole, door].map(opening => ship.report_repair(opening).int_at("id"))
+    ids = [hole, door].map(opening => ship.add_repair(opening))
     _ = ship.reject(ids[1])
-    last = ship.report_repair(door).int_at("id")
+    last = ship.add_repair(door)
 
     url = "{ship.url}/repairs?status=reported&limit=1"
     first = ship.owner.client.get(url)
@@ -518,14 +517,14 @@ test "the repairs of one status can be listed a page at a time" {
 test "a repair that fails later needs a new one" {
   with_server(() => {
     Skiff { ship, hold, opening: hole, .. } = fleet.add_skiff("hole")
-    repair = ship.report_repair(hole).int_at("id")
+    repair = ship.add_repair(hole)
     expect ship.verify(repair).status() == 200
     expect ship.inspect(hole, "watertight").status() == 200
     expect ship.inspect(hole, "open").status() == 200
     expect ship.verify(repair).status() == 409 and ship.inspect(hole, "watertight").status() == 409
     expect ship.engine_floods_at(hold) == "400"
 
-    expect ship.verify(ship.report_repair(hole).int_at("id")).status() == 200
+    expect ship.verify(ship.add_repair(hole)).status() == 200
     expect ship.engine_floods_at(hold) == "null"
   })
 }
@@ -533,22 +532,22 @@ test "a repair that fails later needs a new one" {
 test "after a repair has failed, reporting and rejecting the next leaves the opening as it was" {
   with_server(() => {
     Skiff { ship, hold, opening, .. } = fleet.add_skiff(each("hole", "door"))
-    expect ship.verify(ship.report_repair(opening).int_at("id")).status() == 200
+    expect ship.verify(ship.add_repair(opening)).status() == 200
     expect ship.inspect(opening, "open").status() == 200
-    failed = ship.owner.client.get("{ship.url}/openings").json_at("items")
+    failed = ship.openings().json_at("items")
 
-    second = ship.report_repair(opening).int_at("id")
+    second = ship.add_repair(opening)
     expect ship.engine_floods_at(hold) == "400"
     expect ship.reject(second).status() == 200
     expect ship.engine_floods_at(hold) == "400"
-    expect ship.owner.client.get("{ship.url}/openings").json_at("items") == failed
+    expect ship.openings().json_at("items") == failed
   })
 }
 
 test "rejecting a door's repair doesn't undo an inspection that found it watertight" {
   with_server(() => {
     Skiff { ship, hold, opening: door, .. } = fleet.add_skiff("door")
-    repair = ship.report_repair(door).int_at("id")
+    repair = ship.add_repair(door)
     expect ship.inspect(door, "watertight").status() == 200
     expect ship.reject(repair).status() == 200
     expect ship.engine_floods_at(hold) == "null"
@@ -558,7 +557,7 @@ test "rejecting a door's repair doesn't undo an inspection that found it waterti
 test "finding an opening open rejects its waiting repair, so that the yard can report another" {
   with_server(() => {
     Launch { ship, hold, hole, .. } = fleet.add_launch()
-    repair = ship.report_repair(hole).int_at("id")
+    repair = ship.add_repair(hole)
     inspected = ship.inspect(hole, "open")
     expect inspected.status() == 200 and ship.repair_statuses() == ["rejected"]
 
@@ -591,12 +590,12 @@ test "an inspection only rejects its own opening's repair, and only if it finds 
 test "a hole that's found open as its repair is verified ends open" {
   with_server(() => {
     Launch { ship, hold, hole, .. } = fleet.add_launch()
-    (repair, other) = (ship.report_repair(hole).int_at("id"), ship.with_another_surveyor())
+    (repair, other) = (ship.add_repair(hole), ship.with_another_surveyor())
     outcomes = race(() => ship.verify(repair), () => other.inspect(hole, "open"))
     ended = outcomes + ship.repair_statuses()
     expect ended == ["200", "200", "verified"]
       or ended == ["409 already_decided", "200", "rejected"]
-    expect ship.owner.client.get("{ship.url}/openings").text_at("items.0.condition") == "open"
+    expect ship.openings().text_at("items.0.condition") == "open"
     expect ship.engine_floods_at(hold) == "400"
   })
 }
@@ -619,7 +618,7 @@ test "a crash during a failed inspection saves both it and the rejection, or nei
     Skiff { ship, opening: door, .. } = fleet.add_skiff("door")
     _ = ship.report_repair(door)
     reply = simulate(() => ship.inspect(door, "open"))
-    is_saved = ship.owner.client.get("{ship.url}/openings").text_at("items.0.condition") == "open"
+    is_saved = ship.openings().text_at("items.0.condition") == "open"
     expect is_saved or reply.end is not :status(200)
     expect ship.repair_statuses() == [if is_saved { "rejected" } else { "reported" }]
   })
@@ -628,7 +627,7 @@ test "a crash during a failed inspection saves both it and the rejection, or nei
 test "a stored repair that outlasted a failed inspection still waits, but can't seal its opening" {
   with_server(() => {
     Launch { ship, hold, hole, .. } = fleet.add_launch()
-    repair = ship.report_repair(hole).int_at("id")
+    repair = ship.add_repair(hole)
     scenarios.wait(1s)
     expect is_accepted([
       "update opening set inspected_by = {ship.surveyor.id}, inspected_at = now() where id = {hole}",
@@ -645,30 +644,17 @@ test "a stored repair that outlasted a failed inspection still waits, but can't 
 
 test "an opening can be removed with its repairs, unless one was verified" {
   with_server(() => {
-    Skiff { ship, opening: hole, .. } = fleet.add_skiff("hole")
-    (repair, is_verified) = (ship.report_repair(hole).int_at("id"), each(false, true))
-    if is_verified { _ = ship.verify(repair) }
-    removal = ship.surveyor.client.delete("{ship.url}/openings/{hole}")
-    expect removal.status() == if is_verified { 409 } else { 204 }
-    expect ship.owner.client.get("{ship.url}/repairs").int_at("items.size")
-      == if is_verified { 1 } else { 0 }
-  })
-}
-
-test "a verified repair keeps its opening, and the refusal has a code" {
-  with_server(() => {
     Launch { ship, hole, door, .. } = fleet.add_launch()
-    (surveyor, url) = (ship.surveyor.client, "{ship.url}/openings")
-    _ = ship.verify(ship.report_repair(hole).int_at("id"))
-    expect outcome(surveyor.delete("{url}/{hole}")) == "409 has_verified_repair"
+    _ = ship.verify(ship.add_repair(hole))
+    expect outcome(ship.remove_opening(hole)) == "409 has_verified_repair"
     expect ship.inspect(hole, "open").status() == 200
-    expect outcome(surveyor.delete("{url}/{hole}")) == "409 has_verified_repair"
+    expect outcome(ship.remove_opening(hole)) == "409 has_verified_repair"
     expect not is_accepted(["delete from opening where id = {hole}"])
 
-    _ = ship.reject(ship.report_repair(door).int_at("id"))
+    _ = ship.reject(ship.add_repair(door))
     _ = ship.report_repair(door)
     expect ship.repair_statuses() == ["verified", "rejected", "reported"]
-    expect surveyor.delete("{url}/{door}").status() == 204
+    expect ship.remove_opening(door).status() == 204
     expect ship.repair_statuses() == ["verified"]
   })
 }
@@ -676,7 +662,7 @@ test "a verified repair keeps its opening, and the refusal has a code" {
 test "when a repair is verified and rejected at once, one wins and the findings follow it" {
   with_server(() => {
     Skiff { ship, hold, opening: hole, .. } = fleet.add_skiff("hole")
-    (repair, other) = (ship.report_repair(hole).int_at("id"), ship.with_another_surveyor())
+    (repair, other) = (ship.add_repair(hole), ship.with_another_surveyor())
     outcomes = race(() => ship.verify(repair), () => other.reject(repair))
     expect outcomes.sorted() == ["200", "409 already_decided"]
     expect ship.engine_floods_at(hold) == if outcomes[0] == "200" { "null" } else { "400" }
@@ -687,7 +673,7 @@ test "when a repair is verified and rejected at once, one wins and the findings 
 test "a repaired hole that's found open stays open, whatever another surveyor finds at once" {
   with_server(() => {
     Skiff { ship, hold, opening: hole, .. } = fleet.add_skiff("hole")
-    expect ship.verify(ship.report_repair(hole).int_at("id")).status() == 200
+    expect ship.verify(ship.add_repair(hole)).status() == 200
     other = ship.with_another_surveyor()
 
     finder = each(0, 1)
@@ -706,10 +692,9 @@ test "a crash during a verification leaves the repair and the findings in step" 
   set_time_limit(5m)
   with_server(() => {
     Skiff { ship, hold, opening: hole, .. } = fleet.add_skiff("hole")
-    repair = ship.report_repair(hole).int_at("id")
+    repair = ship.add_repair(hole)
     reply = simulate(() => ship.verify(repair))
-    is_verified =
-      ship.owner.client.get("{ship.url}/repairs").text_at("items.0.status") == "verified"
+    is_verified = ship.repairs().text_at("items.0.status") == "verified"
     expect is_verified or reply.end is not :status(200)
     expect ship.engine_floods_at(hold) == if is_verified { "null" } else { "400" }
   })
@@ -761,7 +746,7 @@ test "the database itself refuses to close a hole by a repair that has failed" {
   with_server(() => {
     Skiff { ship, opening: hole, .. } = fleet.add_skiff("hole")
     surveyor = ship.surveyor.id
-    expect ship.verify(ship.report_repair(hole).int_at("id")).status() == 200
+    expect ship.verify(ship.add_repair(hole)).status() == 200
     expect ship.inspect(hole, "open").status() == 200
     expect not is_accepted([closing(surveyor)])
 
@@ -787,7 +772,7 @@ test "the ranking's rise is what the findings show once that repair is verified"
         `"gain":{"threats_removed":0,"rise_mm":0}}]`,
       ].join("")
 
-    repair = ship.report_repair(hole).int_at("id")
+    repair = ship.add_repair(hole)
     expect owner.get("{url}?leak={hold}").json_at("repairs") == before
     _ = ship.verify(repair)
     expect ship.engine_floods_at(hold) == "1500"
@@ -1035,7 +1020,7 @@ test "the plan follows the work, until the machinery stays dry" {
     (hold, in_hold) = (ids["Hold"], "leak={ids["Hold"]}")
     (findings, ranking) = (ship.findings(hold), ship.ranking(in_hold))
 
-    repair = ship.report_repair(ids["Pipe gap"]).int_at("id")
+    repair = ship.add_repair(ids["Pipe gap"])
     expect replies.jobs(ship.plan(in_hold))[0] == "verify Pipe gap"
     expect ship.findings(hold).body == findings.body and ship.ranking(in_hold).body == ranking.body
     _ = ship.reject(repair)
@@ -1043,7 +1028,7 @@ test "the plan follows the work, until the machinery stays dry" {
     expect replies.jobs(ship.plan(in_hold)) == engine_room_holes + ["repair Engine door"]
 
     names = ["Pipe gap", "Port cable", "Starboard cable", "Engine door"]
-    repairs = names.map(name => ship.report_repair(ids[name]).int_at("id"))
+    repairs = names.map(name => ship.add_repair(ids[name]))
     for at, id in repairs {
       expect ship.verify(id).status() == 200
       left: List<Text> = names[at + 1..].map(name => "verify {name}")
@@ -1136,13 +1121,11 @@ test "after a copy, work on either vessel changes nothing in the other" {
   with_server(() => {
     Sisters { tui, kea } = fleet.add_sisters()
     expect kea.copy_from(tui.id()).status() == 200
-    surveyor = kea.surveyor.client
-    cable = "{kea.url}/openings/{kea.ids()["Cable hole"]}"
-    expect surveyor.patch(cable, `{"height_mm":600}`).status() == 200
+    expect kea.correct_opening(kea.ids()["Cable hole"], `{"height_mm":600}`).status() == 200
     expect kea.flooding() == ["Engine room 600", "Lazarette 600", "Void null"]
     expect tui.flooding() == ["Engine room 400", "Lazarette 450", "Void null"]
 
-    expect surveyor.delete("{tui.url}/openings/{tui.ids()["Shaft gland"]}").status() == 204
+    expect tui.remove_opening(tui.ids()["Shaft gland"]).status() == 204
     expect tui.flooding() == ["Engine room 400", "Lazarette null", "Void null"]
     expect kea.flooding() == ["Engine room 600", "Lazarette 600", "Void null"]
   })
@@ -1160,7 +1143,7 @@ test "a copy leaves out repairs, parties and the water height, and leaves the fi
     expect kea.copy_from(tui.id()).status() == 200
     expect tui.records() == before
     expect kea.owner.client.get("/vessels").text_at("items.1.name") == "Kea"
-    expect kea.owner.client.get("{kea.url}/repairs").int_at("items.size") == 0
+    expect kea.repairs().int_at("items.size") == 0
     expect kea.water().body == water.body and water.int_at("height_mm") == 1_000
     expect yard.client.get("{kea.url}/openings").status() == 404
     expect kea.jobs_for(kea.ids()["Hold"]) == ["repair Cable hole"]
@@ -1172,18 +1155,18 @@ test "the first vessel's inspections and verified repairs seal nothing in its si
   with_server(() => {
     Sisters { tui, kea } = fleet.add_sisters()
     (ids, as_recorded) = (tui.ids(), tui.survey())
-    expect tui.verify(tui.report_repair(ids["Cable hole"]).int_at("id")).status() == 200
+    expect tui.verify(tui.add_repair(ids["Cable hole"])).status() == 200
     expect tui.inspect(ids["Aft door"], each("watertight", "open")).status() == 200
     expect tui.inspect(ids["Shaft gland"], "open").status() == 200
 
     before = tui.records()
     expect kea.copy_from(tui.id()).status() == 200
     expect kea.survey() == as_recorded and tui.records() == before
-    listed = kea.owner.client.get("{kea.url}/openings").body
+    listed = kea.openings().body
     expect listed.count(`"inspected_by":null,"inspected_at":null`) == 3
     expect kea.flooding() == ["Engine room 400", "Lazarette 450", "Void null"]
 
-    expect kea.verify(kea.report_repair(kea.ids()["Cable hole"]).int_at("id")).status() == 200
+    expect kea.verify(kea.add_repair(kea.ids()["Cable hole"])).status() == 200
     expect kea.flooding() == ["Engine room 1500", "Lazarette 1500", "Void null"]
   })
 }
@@ -1218,7 +1201,7 @@ test "a vessel that the surveyor isn't engaged for can't be copied, or told from
     missing = kea.copy_from(99)
     if each("never engaged", "dismissed") == "dismissed" {
       tui.engage(kea.surveyor)
-      expect tui.owner.client.delete("{tui.url}/parties/{kea.surveyor.id}").status() == 204
+      tui.dismiss(kea.surveyor)
     }
 
     hidden = kea.copy_from(tui.id())
@@ -1240,8 +1223,7 @@ test "a copy isn't made on top of a survey, and a repeat of one gets the same re
     expect kea.compartment_names() == ["Forepeak"]
     expect kea.remove_compartment(peak).status() == 204
 
-    var keyed = copy kea
-    keyed.surveyor.client = kea.surveyor.client.with_header("idempotency-key", "k")
+    keyed = kea.with_one_key()
     (first, repeat) = (keyed.copy_from(tui.id()), keyed.copy_from(tui.id()))
     expect first.status() == 200 and repeat.status() == 200 and repeat.body == first.body
     expect outcome(kea.copy_from(tui.id())) == "409 survey_exists"
@@ -1351,9 +1333,7 @@ test "a surveyor who's dismissed from the first vessel meanwhile copies all of i
     for step in 0..40 {
       kea = tui.add_sister("Kea")
       tui.engage(tui.surveyor)
-      status = copy_during(kea, tui, 20ms * step, () => {
-        expect tui.owner.client.delete("{tui.url}/parties/{tui.surveyor.id}").status() == 204
-      })
+      status = copy_during(kea, tui, 20ms * step, () => { tui.dismiss(tui.surveyor) })
 
       expect kea.survey() == if status == 200 { tui.survey() } else { [] }
       statuses.add(status)
@@ -1380,7 +1360,7 @@ test "a crash during a copy leaves all of it or none, and the first vessel as it
 test "a verification with a body is refused, and seals nothing" {
   with_server(() => {
     Launch { ship, hold, hole, .. } = fleet.add_launch()
-    url = "{ship.url}/repairs/{ship.report_repair(hole).int_at("id")}/verify"
+    url = "{ship.url}/repairs/{ship.add_repair(hole)}/verify"
     for body in [`{"height_mm":600}`, `{"because":"still leaks"}`, "nonsense"] {
       expect ship.surveyor.client.post(url, body).status() == 400
     }
@@ -1429,7 +1409,7 @@ test "a query's unknown name is refused, and only the plan takes a water height"
     expect page.int_at("items.size") == 1 and page.text_at("items.0.name") == "Cable hole"
     expect anonymous().call("GET", "/healthz?x=1", each("", "nonsense")).status() == 200
 
-    url = "{ship.url}/repairs/{ship.report_repair(hole).int_at("id")}/verify?height_mm=600"
+    url = "{ship.url}/repairs/{ship.add_repair(hole)}/verify?height_mm=600"
     expect_unknown_name(ship.surveyor.client.post(url, ""), "height_mm")
     expect ship.repair_statuses() == ["reported"]
   })
@@ -1559,16 +1539,13 @@ fn set_up_customer(name: Str) -> Customer {
   // It's in the plan at whatever water height the test makes up.
   door = ship.add_opening("door", hold, engine, -1_000_000)
   _ = ship.inspect(door, "open")
-  _ = ship.surveyor.client.patch(
-    "{ship.url}/openings/{door}",
-    json.object().put("name", "{name} door").finish(),
-  )
+  _ = ship.correct_opening(door, json.object().put("name", "{name} door").finish())
   _ = ship.set_water(1_500)
   _ = ship.findings(hold)
   _ = ship.owner.client.get("{ship.url}/ranking?leak={hold}")
   _ = ship.plan("leak={hold}")
   hole = ship.add_opening("hole", hold, engine, 500)
-  _ = ship.reject(ship.report_repair(hole).int_at("id"))
+  _ = ship.reject(ship.add_repair(hole))
   _ = ship.report_repair(hole)
   _ = ship.add_sister("{name} sister").copy_from(ship.id())
   (owner, surveyor, yard) = (ship.owner.client, ship.surveyor.client, ship.yard.client)
@@ -1616,7 +1593,7 @@ fn send_as_token_is_replaced(sender: Person, method: Str, path: Str) -> Int {
 test "a surveyor's replaced token can't finish verifying a repair" {
   with_server(() => {
     Skiff { ship, hold, opening: hole, .. } = fleet.add_skiff("hole")
-    path = "{ship.url}/repairs/{ship.report_repair(hole).int_at("id")}/verify"
+    path = "{ship.url}/repairs/{ship.add_repair(hole)}/verify"
     expect send_as_token_is_replaced(ship.surveyor, "POST", path) == 401
     expect ship.engine_floods_at(hold) == "400"
   })
@@ -1691,7 +1668,7 @@ test "nothing that an outsider is sent depends on what a vessel's survey says" {
     (ship, other) = (add_ship("Tui"), add_ship("Kea"))
     dismissed = add_person("kim", "surveyor")
     ship.engage(dismissed)
-    expect ship.owner.client.delete("{ship.url}/parties/{dismissed.id}").status() == 204
+    ship.dismiss(dismissed)
 
     (hold, engine) = (ship.add_compartment("Hold"), ship.add_compartment("Engine room", "Engine"))
     (peak, aft) = (other.add_compartment("Forepeak"), other.add_compartment("Aft", "Rudder"))
@@ -1709,7 +1686,7 @@ test "nothing that an outsider is sent depends on what a vessel's survey says" {
       () => {
         _ = ship.add_compartment("Store", "Radio")
         _ = ship.set_water(1_500)
-        ship.verify(ship.report_repair(ship.add_opening("hole", hold, engine, 400)).int_at("id"))
+        ship.verify(ship.add_repair(ship.add_opening("hole", hold, engine, 400)))
       },
       () => {
         void = ship.add_compartment("Void")

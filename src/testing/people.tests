@@ -18,6 +18,10 @@ pub fn admin() -> TestClient { with_token("admin", admin_token) }
 
 pub data Person { id: Int, client: TestClient }
 
+pub fn Person.with_one_key(self) -> Person {
+  Person { id: @id, client: @client.with_header("idempotency-key", "k") }
+}
+
 pub fn add_person(name: Str, role: Str) -> Person {
   body = json.object().put("name", name).put("role", role).finish()
   sign_in(name, admin().post("/accounts", body).int_at("id"))

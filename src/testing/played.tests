@@ -173,8 +173,7 @@ fn Played.inspect(edit self, at: Size, found: Verdict) {
 
 fn Played.correct(edit self, at: Size, height_mm: Int) {
   body = json.object().put("height_mm", height_mm).finish()
-  expect @ship.surveyor.client.patch("{@ship.url}/openings/{@openings[at].id}", body).status()
-    == 200
+  expect @ship.correct_opening(@openings[at].id, body).status() == 200
   @openings[at].height_mm = height_mm
 }
 
@@ -185,7 +184,7 @@ fn Played.has_repair(self, opening_id: Int, status: Status) -> Bool {
 fn Played.remove(edit self, at: Size) {
   id = @openings[at].id
   is_kept = @has_repair(id, :verified)
-  reply = @ship.surveyor.client.delete("{@ship.url}/openings/{id}")
+  reply = @ship.remove_opening(id)
   expect outcome(reply) == if is_kept { "409 has_verified_repair" } else { "204" }
   if is_kept { return }
 
@@ -223,7 +222,7 @@ fn Played.decide(edit self, at: Size, is_sound: Bool) {
 fn Played.move_machinery(edit self, id: Int) {
   had_some = @essential.has(id)
   body = if had_some { `{"essential_machinery":null}` } else { `{"essential_machinery":"Pump"}` }
-  expect @ship.surveyor.client.patch("{@ship.url}/compartments/{id}", body).status() == 200
+  expect @ship.correct_compartment(id, body).status() == 200
   if had_some { _ = @essential.swap_remove(id) } else { @essential.add(id) }
 }
 

@@ -1,4 +1,5 @@
 // The requests that tests make about a vessel. Each is sent by the party whose job it is.
+// A method that begins with `add_` has to succeed, and returns what it added, or its id.
 import json { Json }
 import server/scenarios { Reply }
 import ./people { Person, add_person }
@@ -38,6 +39,13 @@ pub fn Ship.add_sister(self, name: Str) -> Ship {
 pub fn Ship.engage(self, person: Person) {
   expect @owner.client.put("{@url}/parties/{person.id}", "").status() == 204
 }
+
+pub fn Ship.dismiss(self, person: Person) {
+  expect @owner.client.delete("{@url}/parties/{person.id}").status() == 204
+}
+
+// The same vessel, whose surveyor sends every request under one `Idempotency-Key`.
+pub fn Ship.with_one_key(self) -> Ship { Ship { ..copy self, surveyor: @surveyor.with_one_key() } }
 
 // The same vessel, with a second surveyor doing the work. One account's writes take turns anyway,
 // so it takes two to test the vessel's lock.
@@ -101,6 +109,16 @@ pub fn Ship.add_opening(
   reply.int_at("id")
 }
 
+pub fn Ship.correct_opening(self, id: Int, body: Str) -> Reply {
+  @surveyor.client.patch("{@url}/openings/{id}", body)
+}
+
+pub fn Ship.remove_opening(self, id: Int) -> Reply {
+  @surveyor.client.delete("{@url}/openings/{id}")
+}
+
+pub fn Ship.openings(self) -> Reply { @owner.client.get("{@url}/openings") }
+
 pub fn Ship.inspect(self, opening: Int, found: Str) -> Reply {
   body = json.object().put("found", found).finish()
   @surveyor.client.post("{@url}/openings/{opening}/inspection", body)
@@ -116,6 +134,8 @@ pub fn Ship.report_repair(self, opening: Int) -> Reply {
   body = json.object().put("opening_id", opening).put("description", "Welded a plate").finish()
   @yard.client.post("{@url}/repairs", body)
 }
+
+pub fn Ship.add_repair(self, opening: Int) -> Int { @report_repair(opening).int_at("id") }
 
 pub fn Ship.verify(self, repair: Int) -> Reply {
   @surveyor.client.post("{@url}/repairs/{repair}/verify", "")
