@@ -12,13 +12,47 @@ import ./testing/naming
 import ./testing/played { Turn }
 import ./testing/people { Person, add_person, admin }
 import ./testing/replies { expect_name_taken, expect_unknown_name, outcome }
-import ./testing/scenes { race }
+import ./testing/scenes { Route, is_accepted, race, signed_in_routes }
 import ./testing/ships { Ship, add_ship }
 
 with scenarios
 with Keys, KeyChecks = people.server_keys()
 
-fn with_server(scene: fn()) { test_db.run(main, database.Migrations.steps, scene) }
+// ## Starting the server
+// It runs beside a database of its own, on a simulated network and clock.
+
+pub fn with_server(scene: fn()) { test_db.run(main, database.Migrations.steps, scene) }
+
+// Starts on an earlier build's database, which has `rows`. That build's migrations stop just ahead
+// of the one whose SQL contains `before`.
+pub fn with_upgraded_server(before: Str, rows: Sql, scene: fn()) {
+  steps = database.Migrations.steps
+  count = steps.find_where(step => step.statement().with_placeholders().contains(before))
+    else panic("no migration has those words")
+  test_db.run(main, steps[..count], inserts: [rows], scene)
+}
+
+const survey_with_twins: Sql = """
+  insert into account (name, role) values ('aroha', 'owner'), ('sam', 'surveyor'), ('yard', 'boatyard');
+  insert into vessel (name) values ('Tui');
+  insert into party values (1, 2), (1, 3), (1, 4);
+  insert into compartment (vessel_id, name, essential_machinery)
+    values (1, 'Forepeak', null), (1, 'Hold', null), (1, 'Engine room', 'Engine'), (1, 'Hold ', null);
+  insert into opening (vessel_id, name, kind, compartment_a, compartment_b, height_mm, condition)
+    values (1, 'Fore', 'hole', 1, 2, 200, 'open'), (1, 'Aft', 'hole', 4, 3, 300, 'open')
+  """
+
+// Starts the server on a database from when "Hold" and "Hold " could both be recorded.
+pub fn with_stored_twins(scene: fn(Ship)) {
+  with_upgraded_server(before: "create table water_height", rows: survey_with_twins, () => {
+    scene(Ship {
+      url: "/vessels/1",
+      owner: people.sign_in("aroha", 2),
+      surveyor: people.sign_in("sam", 3),
+      yard: people.sign_in("yard", 4),
+    })
+  })
+}
 
 // ## Accounts
 
@@ -41,12 +75,11 @@ test "the first admin's token is a setting, so a request can't replace it" {
   })
 }
 
-const token_stored_for_first_admin: Sql =
+const first_admin_token: Sql =
   "update account set token_hash = sha256('issued by an earlier build') where id = 1"
 
 test "upgrading ends a token that was stored for the first admin" {
-  earlier_steps = database.Migrations.steps[..13]
-  test_db.run(main, earlier_steps, inserts: [token_stored_for_first_admin], () => {
+  with_upgraded_server(before: "first_admin_has_no_stored_token", rows: first_admin_token, () => {
     expect people.with_token("kim", "issued by an earlier build").get("/accounts").status() == 401
     expect admin().get("/accounts").status() == 200
   })
@@ -305,28 +338,6 @@ test "of two surveyors who give compartments the same name at once, one is refus
     }
 
     expect ship.compartment_names().count(name => name == "Void" or name == "void ") == 1
-  })
-}
-
-const survey_with_twins: Sql = """
-  insert into account (name, role) values ('aroha', 'owner'), ('sam', 'surveyor'), ('yard', 'boatyard');
-  insert into vessel (name) values ('Tui');
-  insert into party values (1, 2), (1, 3), (1, 4);
-  insert into compartment (vessel_id, name, essential_machinery)
-    values (1, 'Forepeak', null), (1, 'Hold', null), (1, 'Engine room', 'Engine'), (1, 'Hold ', null);
-  insert into opening (vessel_id, name, kind, compartment_a, compartment_b, height_mm, condition)
-    values (1, 'Fore', 'hole', 1, 2, 200, 'open'), (1, 'Aft', 'hole', 4, 3, 300, 'open')
-  """
-
-// Starts the server on a database from when "Hold" and "Hold " could both be recorded.
-fn with_stored_twins(scene: fn(Ship)) {
-  test_db.run(main, database.Migrations.steps[..14], inserts: [survey_with_twins], () => {
-    scene(Ship {
-      url: "/vessels/1",
-      owner: people.sign_in("aroha", 2),
-      surveyor: people.sign_in("sam", 3),
-      yard: people.sign_in("yard", 4),
-    })
   })
 }
 
@@ -698,17 +709,6 @@ test "a crash during a verification leaves the repair and the findings in step" 
     expect is_verified or reply.end is not :status(200)
     expect ship.engine_floods_at(hold) == if is_verified { "null" } else { "400" }
   })
-}
-
-// Sends the statements to the database in one transaction, as another program could.
-fn is_accepted(statements: [sql.Statement]) -> Bool {
-  with db.Pool = db.new_pool(), db.Db = test_db.of_scene() {
-    db.transaction(tx => for statement in statements { tx.execute(statement) }) catch _ {
-      return false
-    }
-  }
-
-  true
 }
 
 fn decision(status: Str, by: Int) -> sql.Statement {
@@ -1412,17 +1412,6 @@ test "a query's unknown name is refused, and only the plan takes a water height"
     url = "{ship.url}/repairs/{ship.add_repair(hole)}/verify?height_mm=600"
     expect_unknown_name(ship.surveyor.client.post(url, ""), "height_mm")
     expect ship.repair_statuses() == ["reported"]
-  })
-}
-
-data Route { method: Text, path: Text }
-
-// Every route that needs a token, including any that's added later. Each id in its path is 1.
-fn signed_in_routes() -> List<Route> {
-  served = scenarios.served_routes().filter(((_, pattern)) => pattern != "/healthz")
-  expect not served.is_empty()
-  served.map(((method, pattern)) => {
-    Route { method, path: scenarios.fill_in_path(pattern, ["1"])[0] }
   })
 }
 

@@ -1,6 +1,9 @@
 // What a test can do to the running server, besides sending it one request at a time.
+import sql
 import tasks
+import server/db
 import server/scenarios { Reply }
+import server/test_db
 import ./people { admin }
 import ./replies { outcome }
 
@@ -22,4 +25,26 @@ pub fn race(one: concurrent fn() -> Reply, other: concurrent fn() -> Reply) -> L
 
   scenarios.set_peer("sql", :ok)
   outcomes
+}
+
+// Sends the statements to the database in one transaction, as another program could.
+pub fn is_accepted(statements: [sql.Statement]) -> Bool {
+  with db.Pool = db.new_pool(), db.Db = test_db.of_scene() {
+    db.transaction(tx => for statement in statements { tx.execute(statement) }) catch _ {
+      return false
+    }
+  }
+
+  true
+}
+
+pub data Route { method: Text, path: Text }
+
+// Every route that needs a token, including any that's added later. Each id in its path is 1.
+pub fn signed_in_routes() -> List<Route> {
+  served = scenarios.served_routes().filter(((_, pattern)) => pattern != "/healthz")
+  expect not served.is_empty()
+  served.map(((method, pattern)) => {
+    Route { method, path: scenarios.fill_in_path(pattern, ["1"])[0] }
+  })
 }
