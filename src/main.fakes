@@ -1,5 +1,6 @@
 // How a test starts the real server, beside a database of its own, on a simulated network and
 // clock. A file of such tests says `with main`.
+import sql
 import server/db { Schema }
 import server/scenarios
 import server/test_db
