@@ -1,6 +1,9 @@
 // Reads the server's replies into short forms that a test can compare.
 import server/scenarios { Reply }
 
+// What `/water` gives for a vessel that has no water height.
+pub const no_water: Str = `{"height_mm":null,"set_by":null,"set_at":null}`
+
 // A reply's status, and the code of a refusal, as in "201" or "409 over_quota".
 pub fn outcome(reply: Reply) -> Text {
   if reply.status() < 400 { "{reply.status()}" } else { "{reply.status()} {reply.text_at("code")}" }
