@@ -1,5 +1,6 @@
 import server/test_db
 import ./main { with_server }
+import ./testing/fleet
 import ./testing/replies { expect_name_taken }
 import ./testing/scenes { is_accepted, race }
 import ./testing/ships { add_ship }
@@ -22,6 +23,14 @@ test "a surveyor records, corrects and removes compartments" {
 
     expect surveyor.delete("{list}/{id}").status() == 204
     expect surveyor.delete("{list}/{id}").status() == 404
+  })
+}
+
+test "a compartment's name has up to 200 characters, however many bytes they take" {
+  with_server(() => {
+    ship = fleet.add_launch().ship
+    expect ship.record_compartment("\u{101}".repeat(201)).status() == 400
+    expect ship.record_compartment("\u{101}".repeat(200)).status() == 201
   })
 }
 

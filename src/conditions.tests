@@ -80,6 +80,28 @@ test "a repair changes the findings only once a surveyor verifies it" {
   })
 }
 
+test "a verification is its opening's latest inspection, and a correction doesn't undo it" {
+  with_server(() => {
+    Launch { ship, hold, hole, .. } = fleet.add_launch()
+    other = ship.with_another_surveyor()
+    expect ship.inspect(hole, "open").status() == 200
+    repair = ship.add_repair(hole)
+
+    scenarios.set_peer("sql", :slow(20ms))  // so that the clock moves during a transaction
+    verified = other.verify(repair)
+    expect ship.openings().int_at("items.0.inspected_by") == other.surveyor.id
+    expect ship.openings().text_at("items.0.inspected_at") == verified.text_at("decided_at")
+
+    corrected = ship.correct_opening(hole, `{"name":"Cable gland","height_mm":450}`)
+    expect corrected.body == ship.openings().json_at("items.0")
+    expect ship.survey().has("Cable gland: watertight hole, Hold to Engine room, at 450")
+    expect corrected.int_at("inspected_by") == other.surveyor.id
+    expect corrected.text_at("inspected_at") == verified.text_at("decided_at")
+    expect test_db.rows("select 1 from repair, opening where decided_at = inspected_at").size == 1
+    expect ship.engine_floods_at(hold) == "1500" and ship.jobs_for(hold) == []
+  })
+}
+
 test "a repair that fails later needs a new one" {
   with_server(() => {
     Skiff { ship, hold, opening: hole, .. } = fleet.add_skiff("hole")
@@ -174,6 +196,22 @@ test "an inspection only rejects its own opening's repair, and only if it finds 
     expect ship.inspect(door, "open").status() == 200
     expect ship.repair_statuses() == ["reported", "rejected"]
     expect ship.jobs_for(hold) == ["verify Cable hole", "repair Aft door"]
+  })
+}
+
+test "a repeat of a failed inspection doesn't reject a later repair" {
+  with_server(() => {
+    Launch { ship, hold, hole, .. } = fleet.add_launch()
+    keyed = ship.with_one_key()
+    _ = ship.add_repair(hole)
+    first = keyed.inspect(hole, "open")
+    later = ship.add_repair(hole)
+
+    repeat = keyed.inspect(hole, "open")
+    expect first.status() == 200 and repeat.status() == 200 and repeat.body == first.body
+    expect ship.repair_statuses() == ["rejected", "reported"]
+    expect outcome(keyed.inspect(hole, "watertight")) == "409 key_reused"
+    expect ship.verify(later).status() == 200 and ship.engine_floods_at(hold) == "1500"
   })
 }
 

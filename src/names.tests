@@ -47,6 +47,31 @@ test "a name's accent counts, but not how it was typed" {
   })
 }
 
+test "case follows Unicode's default rules, in every language" {
+  with_server(() => {
+    ship = fleet.add_launch().ship
+    street = ship.record_compartment("Straße")
+    expect street.status() == 201
+    for name in ["STRASSE", "Strasse"] {
+      expect_name_taken(ship.record_compartment(name), street.int_at("id"), "Straße")
+    }
+
+    for name in ["Işık", "IŞIK"] { expect ship.record_compartment(name).status() == 201 }
+  })
+}
+
+test "a name of only zero-width characters is blank, but one of soft hyphens isn't" {
+  with_server(() => {
+    ship = fleet.add_launch().ship
+    for name in ["\u{200b}", "\u{200c}", "\u{200d}", "\u{2060}", "\u{feff}", " \u{2060}\u{a0}"] {
+      expect ship.record_compartment(name).status() == 400
+    }
+
+    expect ship.record_compartment("\u{ad}").status() == 201
+    expect outcome(ship.record_compartment("\u{ad}\u{ad}")) == "409 name_taken"
+  })
+}
+
 test "an invisible character doesn't make a name different, and is kept as typed" {
   with_server(() => {
     Launch { ship, hold, engine, .. } = fleet.add_launch()

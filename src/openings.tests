@@ -1,6 +1,6 @@
 import ./main { with_server }
 import ./testing/fleet { Launch }
-import ./testing/replies { outcome }
+import ./testing/replies { expect_unknown_name, outcome }
 import ./testing/scenes { is_accepted, race }
 import ./testing/ships { add_ship }
 
@@ -23,6 +23,32 @@ test "an opening joins two of its vessel's compartments, at a whole number of mi
     expect ship.remove_compartment(engine).status() == 409
     expect ship.remove_opening(id).status() == 204
     expect ship.remove_compartment(engine).status() == 204
+  })
+}
+
+test "only an opening's name and height can be corrected" {
+  with_server(() => {
+    Launch { ship, hole, .. } = fleet.add_launch()
+    before = ship.openings().body
+    expect_unknown_name(ship.correct_opening(hole, `{"kind":"door"}`), "kind")
+    moved = ship.correct_opening(hole, `{"height_mm":1200,"compartment_b":2}`)
+    expect_unknown_name(moved, "compartment_b")
+    expect ship.correct_opening(hole, `{"height_mm":null}`).status() == 400
+    expect ship.correct_opening(hole, `{}`).status() == 200
+    expect ship.openings().body == before
+  })
+}
+
+test "a surveyor can't choose a new opening's condition, or any id" {
+  with_server(() => {
+    ship = fleet.add_launch().ship
+    (surveyor, before) = (ship.surveyor.client, ship.records())
+    start = `{"name":"Gap","kind":"hole","compartment_a":1,"compartment_b":2,"height_mm":400,`
+    url = "{ship.url}/openings"
+    expect_unknown_name(surveyor.post(url, start + `"condition":"watertight"}`), "condition")
+    expect_unknown_name(surveyor.post(url, start + `"id":9}`), "id")
+    expect_unknown_name(surveyor.post("{ship.url}/compartments", `{"id":9,"name":"Void"}`), "id")
+    expect ship.records() == before
   })
 }
 

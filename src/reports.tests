@@ -1,5 +1,5 @@
 import ./main { with_server }
-import ./testing/fleet { Skiff, Trawler }
+import ./testing/fleet { Launch, Skiff, Trawler }
 import ./testing/people { add_person }
 import ./testing/replies { outcome }
 import ./testing/ships { add_ship }
@@ -279,5 +279,24 @@ test "the plan moves to repairs that are waiting, once they're enough" {
     _ = ship.report_repair(last)
     far = ship.plan("leak={a}")
     expect replies.job_ids(far) == [("verify", last)] and replies.still_floods(far) == ["B", "C"]
+  })
+}
+
+// ## Ties
+
+test "of two equal holes the path keeps to one, neither gains alone, and the plan has both" {
+  with_server(() => {
+    Launch { ship, hold, engine, hole, .. } = fleet.add_launch()
+    _ = ship.add_opening("hole", engine, hold, 400, "Pipe gap")
+    before = ship.findings(hold)
+    expect replies.flood_heights(before) == ["Engine room 400"]
+    expect before.int_at("compartments.0.path.size") == 1
+    expect before.int_at("compartments.0.path.0.opening_id") == hole
+
+    expect ship.correct_opening(hole, `{"name":"Wire hole"}`).status() == 200
+    expect ship.findings(hold).body == before.body
+    expect replies.gains(ship.ranking("leak={hold}"))
+      == ["Wire hole 0 0", "Pipe gap 0 0", "Aft door 0 0"]
+    expect ship.jobs_for(hold) == ["repair Wire hole", "repair Pipe gap"]
   })
 }

@@ -1,6 +1,9 @@
 import tasks
+import server/test_db
 import ./main { with_server, with_server_holding }
+import ./testing/fleet { Launch }
 import ./testing/people { add_person }
+import ./testing/replies { expect_unknown_name, outcome }
 import ./testing/ships { add_ship }
 
 with main
@@ -17,6 +20,36 @@ test "only an owner registers a vessel, and only its parties see it" {
   })
 }
 
+test "POST /vessels checks an owner's query before the body, and anyone else's body before the role" {
+  with_server(() => {
+    ship = fleet.add_launch().ship
+    (url, good) = ("/vessels?x=1", `{"name":"Kea"}`)
+    for body in [good, "nonsense"] {
+      expect_unknown_name(ship.owner.client.post(url, body), "x")
+      expect people.with_token("kim", "a token that nobody has").post(url, body).status() == 401
+    }
+
+    expect ship.surveyor.client.post(url, good).status() == 403
+    garbled = ship.surveyor.client.post(url, "nonsense")
+    expect garbled.status() == 400 and garbled.text_at("error").starts_with("must be JSON")
+    expect test_db.rows("select id from vessel").size == 1
+  })
+}
+
+test "POST /vessels refuses a reused key before it checks the role, the query or the body" {
+  with_server(() => {
+    ship = add_ship("Tui").with_one_key()
+    owner = ship.owner.with_one_key()
+    expect owner.client.post("/vessels", `{"name":"Kea"}`).status() == 201
+    _ = ship.add_compartment("Hold")
+    for person in [owner, ship.surveyor] {
+      for body in [`{"name":"Weka"}`, "nonsense"] {
+        expect outcome(person.client.post("/vessels?x=1", body)) == "409 key_reused"
+      }
+    }
+  })
+}
+
 test "the owner engages and dismisses surveyors and boatyards, and nobody else" {
   with_server(() => {
     (ship, other_owner) = (add_ship("Tui"), add_person("kim", "owner"))
@@ -29,6 +62,25 @@ test "the owner engages and dismisses surveyors and boatyards, and nobody else" 
     ship.engage(ship.yard)  // A second time changes nothing.
     expect owner.delete("{parties}/{ship.yard.id}").status() == 204
     expect ship.yard.client.get(parties).status() == 404
+  })
+}
+
+test "a dismissed party's work stays, and another surveyor can finish it" {
+  with_server(() => {
+    Launch { ship, hold, hole, door, .. } = fleet.add_launch()
+    repair = ship.add_repair(hole)
+    expect ship.inspect(door, "watertight").status() == 200
+
+    before = ship.work_done()
+    ship.dismiss(ship.yard)
+    ship.dismiss(ship.surveyor)
+    expect ship.work_done() == before
+    expect ship.jobs_for(hold) == ["verify Cable hole"]
+    expect ship.verify(repair).status() == 404
+
+    verified = ship.with_another_surveyor().verify(repair)
+    expect verified.status() == 200 and verified.int_at("reported_by") == ship.yard.id
+    expect ship.engine_floods_at(hold) == "null"
   })
 }
 

@@ -130,8 +130,8 @@ pub fn Ship.copy_from(self, vessel: Int) -> Reply {
 
 // ## Repairs
 
-pub fn Ship.report_repair(self, opening: Int) -> Reply {
-  body = json.object().put("opening_id", opening).put("description", "Welded a plate").finish()
+pub fn Ship.report_repair(self, opening: Int, description: Str = "Welded a plate") -> Reply {
+  body = json.object().put("opening_id", opening).put("description", description).finish()
   @yard.client.post("{@url}/repairs", body)
 }
 
@@ -141,8 +141,9 @@ pub fn Ship.verify(self, repair: Int) -> Reply {
   @surveyor.client.post("{@url}/repairs/{repair}/verify", "")
 }
 
-pub fn Ship.reject(self, repair: Int) -> Reply {
-  @surveyor.client.post("{@url}/repairs/{repair}/reject", `{"because":"It weeps"}`)
+pub fn Ship.reject(self, repair: Int, because: Str = "It weeps") -> Reply {
+  body = json.object().put("because", because).finish()
+  @surveyor.client.post("{@url}/repairs/{repair}/reject", body)
 }
 
 pub fn Ship.repairs(self) -> Reply { @owner.client.get("{@url}/repairs") }
@@ -226,9 +227,14 @@ pub fn Ship.survey(self) -> List<Text> {
   lines
 }
 
-// All that's stored about a vessel, as its owner is shown it.
-pub fn Ship.records(self) -> List<Text> {
-  ["parties", "compartments", "openings", "repairs", "water"].map(path => {
+// What the vessel's surveyors and boatyards have saved, as its owner is shown it.
+pub fn Ship.work_done(self) -> List<Text> {
+  ["compartments", "openings", "repairs", "water"].map(path => {
     @owner.client.get("{@url}/{path}").body
   })
+}
+
+// That work, and who its parties are.
+pub fn Ship.records(self) -> List<Text> {
+  @work_done() + [@owner.client.get("{@url}/parties").body]
 }
