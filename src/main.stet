@@ -14,6 +14,7 @@ import ./access { Bearer, Role }
 import ./accounts
 import ./database
 import ./compartments
+import ./conditions
 import ./copies
 import ./openings
 import ./reports
@@ -23,22 +24,22 @@ import ./water
 
 // An opening's condition is only set to what an inspection of it allows, or as a repair of it is
 // verified. That holds for doors too, where the database can't tell the two apart.
-claim before openings.set_condition(_, _, id, condition) inside db.change {
-  (any openings.condition_found(_, _, inspected, _) returned found {
+claim before conditions.set_condition(_, _, id, condition) inside db.change {
+  (any conditions.condition_found(_, _, inspected, _) returned found {
     inspected == id and condition == found
   })
-    or any repairs.decide(_, _, _, status, _) returned repair {
-      status is :verified and repair.opening_id == id and condition is :watertight
+    or any conditions.decide(_, _, _, decision) returned repair {
+      decision is :verified and repair.opening_id == id and condition is :watertight
     }
 }
 
 // No opening is saved as found open unless the same transaction has rejected its waiting repair.
-claim before openings.set_condition(_, _, id, condition) inside db.change {
-  condition is not :open or repairs.reject_waiting(opening_id: id) returned _
+claim before conditions.set_condition(_, _, id, condition) inside db.change {
+  condition is not :open or conditions.reject_waiting(opening_id: id) returned _
 }
 
 // Only these two handlers set it.
-claim never uses openings.set_condition except [openings.inspect, repairs.verify]
+claim never uses conditions.set_condition except [conditions.inspect, conditions.verify]
 
 // Only these get the openings to write.
 claim never uses access.Surveyor.openings except [
@@ -46,7 +47,7 @@ claim never uses access.Surveyor.openings except [
   openings.add_copies,
   openings.correct,
   openings.remove,
-  openings.set_condition,
+  conditions.set_condition,
 ]
 
 // Only these get the compartments to write, so no other route can skip the check of a name.
@@ -84,6 +85,7 @@ fn add_routes(edit router: http.Router<Bearer>) {
   water.add_routes(edit router)
   reports.add_routes(edit router)
   repairs.add_routes(edit router)
+  conditions.add_routes(edit router)
   router.health("/healthz", () => true)
 }
 

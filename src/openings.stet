@@ -1,4 +1,4 @@
-// A surveyor records the openings between compartments, and inspects them.
+// A surveyor records the openings between compartments. Inspecting them is in conditions.stet.
 import error
 import json { Json }
 import sql { Row }
@@ -10,18 +10,16 @@ import server/verbs { Verbs }
 import ./access { Bearer, Openings, Party, Surveyor }
 import ./inputs { NoBody, NoQuery, Only }
 import ./limits { Name, Paging }
-import ./repairs
-import ./survey { Condition, Height, Kind, Verdict }
+import ./survey { Condition, Height, Kind }
 
 pub fn add_routes(edit router: http.Router<Bearer>) {
   router.query("GET /vessels/:vessel/openings", list)
   router.change("POST /vessels/:vessel/openings", add)
   router.change("PATCH /vessels/:vessel/openings/:id", correct)
   router.change("DELETE /vessels/:vessel/openings/:id", remove)
-  router.change("POST /vessels/:vessel/openings/:id/inspection", inspect)
 }
 
-data Recorded is Row {
+pub data Recorded is Row {
   id: Id<Openings>,
   name: Name,
   kind: Kind,
@@ -33,7 +31,7 @@ data Recorded is Row {
   inspected_at: Moment?,
 }
 
-Recorded is Json { writes_null = true }
+pub Recorded is Json { writes_null = true }
 
 fn list(party: Party, edit tx: Tx, _: Only<Paging>, paging: Paging, _: NoBody) -> Page<Recorded> {
   tx.page<Recorded>(party.openings(), "id", paging.page())
@@ -105,52 +103,6 @@ fn remove(surveyor: Surveyor, edit tx: Tx, id: Int, _: NoQuery, _: NoBody) {
   }
 
   tx.must_change("delete from {surveyor.openings()} where id = {id}")
-}
-
-data Inspection is Json { found: Verdict }
-
-fn inspect(
-  surveyor: Surveyor,
-  edit tx: Tx,
-  id: Int,
-  _: NoQuery,
-  inspection: Inspection,
-) -> Recorded {
-  // What's saved is what the surveyor found, and a leak that they report is never dropped.
-  claim before set_condition(_, _, opening, saved) {
-    opening == id and (saved is :watertight) == (inspection.found is :watertight)
-  }
-
-  claim if succeeds { set_condition returned _ }
-
-  condition = condition_found(edit tx, surveyor, id, inspection.found)
-
-  // `now()` is from before the wait for the vessel's lock, when a repair could still be reported.
-  at = row.required(tx.one<Moment>("select clock_timestamp()"))
-  if condition is :open { repairs.reject_waiting(edit tx, surveyor, id, at) }
-  set_condition(edit tx, surveyor, id, condition, at)
-  row.required(tx.find<Recorded>(surveyor.party.openings(), id))
-}
-
-fn condition_found(edit tx: Tx, surveyor: Surveyor, id: Int, found: Verdict) -> Condition {
-  opening = error.found(tx.find<Recorded>(surveyor.party.openings(), id))
-  survey.after_inspection(opening.kind, opening.condition, found)
-    else fail error.conflict("a hole is only closed by a verified repair", code: "needs_repair")
-}
-
-pub fn set_condition(
-  edit tx: Tx,
-  surveyor: Surveyor,
-  id: Int,
-  condition: Condition,
-  at: Moment? = none,
-) {
-  tx.must_change("""
-    update {surveyor.openings()}
-    set condition = {condition}, inspected_at = coalesce({at}, now()),
-      inspected_by = {surveyor.party.account.id}::bigint
-    where id = {id}
-    """)
 }
 
 // ## Copies
