@@ -6,15 +6,17 @@ import server/db { Tx }
 import server/http
 import server/row
 import server/verbs { Verbs }
-import ./access { Bearer, Party, Surveyor }
-import ./compartments
+import ./access { Bearer, Compartments, Party, Surveyor }
+import ./compartments { Details }
 import ./inputs { NoQuery }
+import ./names
 import ./openings
+import ./survey { Compartment }
 
 pub fn add_routes(edit router: http.Router<Bearer>) {
   // Comparing 1,000 names can take 0.1 s, so a slow machine could pass the usual 250 ms limit.
   router.with(http.Options { cpu: 2s }, slow => {
-    slow.with_errors(compartments.quote_taken_name, group => {
+    slow.with_errors(names.quote_taken_name, group => {
       group.change("POST /vessels/:vessel/copy", copy_survey)
     })
   })
@@ -25,12 +27,12 @@ data Counts is Json { compartments: Int, openings: Int }
 
 fn copy_survey(surveyor: Surveyor, edit tx: Tx, vessel: Int, _: NoQuery, source: Source) -> Counts {
   // Nothing is copied until the sister has been found empty.
-  claim before compartments.add_copies(_, _, _) { has_begun returned false }
+  claim before add_compartments(_, _, _) { has_begun returned false }
   claim before openings.add_copies(_, _, _, _) { has_begun returned false }
 
   // If either half fails, so does the request, and its transaction is rolled back.
   claim if succeeds {
-    compartments.add_copies returned _ and openings.add_copies returned _
+    add_compartments returned _ and openings.add_copies returned _
   }
 
   if source.from == vessel { fail error.bad_request("a vessel can't be copied to itself") }
@@ -41,7 +43,7 @@ fn copy_survey(surveyor: Surveyor, edit tx: Tx, vessel: Int, _: NoQuery, source:
   }
 
   originals = read_originals(edit tx, first)
-  new_ids = compartments.add_copies(edit tx, surveyor, originals.compartments.value)
+  new_ids = add_compartments(edit tx, surveyor, originals.compartments.value)
   openings.add_copies(edit tx, surveyor, originals.openings.value, new_ids)
   Counts {
     compartments: originals.compartments.value.size,
@@ -55,7 +57,7 @@ fn has_begun(edit tx: Tx, surveyor: Surveyor) -> Bool {
 }
 
 data Originals is Row {
-  compartments: json.AsText<List<compartments.Original>>,
+  compartments: json.AsText<List<Compartment>>,
   openings: json.AsText<List<openings.Original>>,
 }
 
@@ -70,4 +72,25 @@ fn read_originals(edit tx: Tx, first: Party) -> Originals {
         select id, name, kind, compartment_a, compartment_b, height_mm
         from {first.openings()}) it) as openings
     """))
+}
+
+// Returns each copy's id, by its original's. The surveyor's vessel has to be empty, since the names
+// are only checked against each other.
+fn add_compartments(edit tx: Tx, surveyor: Surveyor, originals: [Compartment]) -> Map<Int, Int> {
+  // The names that are saved are exactly those that were checked.
+  claim before Tx.insert_all<Compartments, sql.OneOwner, Details>(_, _, copies, _) {
+    names.check_no_twins(originals) returned _
+      and copies.size == originals.size
+      and every at in 0..copies.size { copies[at].name == originals[at].name }
+  }
+
+  names.check_no_twins(originals)
+  _ = tx.insert_all(
+    surveyor.compartments(),
+    originals.map(it => Details { name: it.name, essential_machinery: it.essential_machinery }),
+  )
+
+  // They were inserted in order, so their ids rise in that order.
+  ids = tx.all<Int>("select id from {surveyor.party.compartments()} order by id")
+  Map.of_pairs(List.filled_by(ids.size, at => (originals[at].id, ids[at])))
 }

@@ -53,13 +53,13 @@ claim never uses access.Surveyor.openings except [
 // Only these get the compartments to write, so no other route can skip the check of a name.
 claim never uses access.Surveyor.compartments except [
   compartments.add,
-  compartments.add_copies,
   compartments.correct,
   compartments.remove,
+  copies.add_compartments,
 ]
 
 // Copies are only added by the handler that checks for a survey that's already begun.
-claim never uses compartments.add_copies except [copies.copy_survey]
+claim never uses copies.add_compartments except [copies.copy_survey]
 claim never uses openings.add_copies except [copies.copy_survey]
 
 // Only these get the water height to write.

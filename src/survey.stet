@@ -8,7 +8,7 @@ pub const max_height = 1_000_000
 // Millimeters above the vessel's baseline. The vessel is level, so one datum serves all of it.
 pub type Height = Int where min_height <= it <= max_height
 
-pub data Compartment is Row { id: Int, name: Text, essential_machinery: Text? }
+pub data Compartment is Json, Row { id: Int, name: Text, essential_machinery: Text? }
 
 pub fn Compartment.is_essential(self) -> Bool { @essential_machinery is not none }
 
