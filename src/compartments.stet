@@ -11,10 +11,11 @@ import ./access { Bearer, Compartments, Party, Surveyor }
 import ./inputs { NoBody, NoQuery, Only }
 import ./limits { Name, Paging }
 import ./names
+import ./refusals
 
 pub fn add_routes(edit router: http.Router<Bearer>) {
   router.query("GET /vessels/:vessel/compartments", list)
-  router.with_errors(names.quote_taken_name, group => {
+  router.with_errors(refusals.quote_taken_name, group => {
     group.change("POST /vessels/:vessel/compartments", add)
     group.change("PATCH /vessels/:vessel/compartments/:id", correct)
   })

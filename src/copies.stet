@@ -11,12 +11,13 @@ import ./compartments { Details }
 import ./inputs { NoQuery }
 import ./names
 import ./openings
+import ./refusals
 import ./survey { Compartment }
 
 pub fn add_routes(edit router: http.Router<Bearer>) {
   // Comparing 1,000 names can take 0.1 s, so a slow machine could pass the usual 250 ms limit.
   router.with(http.Options { cpu: 2s }, slow => {
-    slow.with_errors(names.quote_taken_name, group => {
+    slow.with_errors(refusals.quote_taken_name, group => {
       group.change("POST /vessels/:vessel/copy", copy_survey)
     })
   })

@@ -1,10 +1,9 @@
-// No request may give a compartment the same name as another in its vessel.
+// No request may give a compartment the same name as another in its vessel. A route that makes
+// these checks needs `refusals.quote_taken_name`, for its reply to say which name is taken.
 import error
-import json { Json }
 import sql { Row }
 import unicode
 import server/db { Tx }
-import server/http
 import ./access { Surveyor }
 import ./survey { Compartment }
 
@@ -48,17 +47,4 @@ pub fn check_no_twins(originals: [Compartment]) {
       [("twin", "{original.id}"), ("id", "{other.id}"), ("name", other.name)],
     )
   }
-}
-
-data Refusal is Json { error: Text, code: Text }
-
-// An error's own message is logged, so it can't quote a name. This sends its sentence instead.
-pub fn quote_taken_name(_: http.Request, e: error.Error) -> http.Response {
-  if e.client_code() != "name_taken" { fail e }
-
-  // The name is filled in last, since it could look like a placeholder.
-  (sentence, values) = e.sentence() else panic("each name_taken has a sentence")
-  var message = sentence
-  for (placeholder, value) in values { message = message.replace("\{{placeholder}}", value) }
-  http.json(e.status, json.encode(Refusal { error: message, code: e.client_code() }))
 }
