@@ -6,11 +6,11 @@ import server/db { Tx }
 import server/http
 import server/row
 import server/verbs { Verbs }
-import ./access { Bearer, Compartments, Party, Surveyor }
+import ./access { Bearer, Compartments, Openings, Party, Surveyor }
 import ./compartments { Details }
 import ./inputs { NoQuery }
 import ./names
-import ./openings
+import ./openings { NewOpening, NewRow }
 import ./refusals
 import ./survey { Compartment }
 
@@ -29,12 +29,10 @@ data Counts is Json { compartments: Int, openings: Int }
 fn copy_survey(surveyor: Surveyor, edit tx: Tx, vessel: Int, _: NoQuery, source: Source) -> Counts {
   // Nothing is copied until the sister has been found empty.
   claim before add_compartments(_, _, _) { has_begun returned false }
-  claim before openings.add_copies(_, _, _, _) { has_begun returned false }
+  claim before add_openings(_, _, _, _) { has_begun returned false }
 
   // If either half fails, so does the request, and its transaction is rolled back.
-  claim if succeeds {
-    add_compartments returned _ and openings.add_copies returned _
-  }
+  claim if succeeds { add_compartments returned _ and add_openings returned _ }
 
   if source.from == vessel { fail error.bad_request("a vessel can't be copied to itself") }
 
@@ -45,7 +43,7 @@ fn copy_survey(surveyor: Surveyor, edit tx: Tx, vessel: Int, _: NoQuery, source:
 
   originals = read_originals(edit tx, first)
   new_ids = add_compartments(edit tx, surveyor, originals.compartments.value)
-  openings.add_copies(edit tx, surveyor, originals.openings.value, new_ids)
+  add_openings(edit tx, surveyor, originals.openings.value, new_ids)
   Counts {
     compartments: originals.compartments.value.size,
     openings: originals.openings.value.size,
@@ -59,7 +57,7 @@ fn has_begun(edit tx: Tx, surveyor: Surveyor) -> Bool {
 
 data Originals is Row {
   compartments: json.AsText<List<Compartment>>,
-  openings: json.AsText<List<openings.Original>>,
+  openings: json.AsText<List<NewOpening>>,
 }
 
 // Work on the first vessel goes on meanwhile, so it takes a single statement to see both of its
@@ -94,4 +92,37 @@ fn add_compartments(edit tx: Tx, surveyor: Surveyor, originals: [Compartment]) -
   // They were inserted in order, so their ids rise in that order.
   ids = tx.all<Int>("select id from {surveyor.party.compartments()} order by id")
   Map.of_pairs(List.filled_by(ids.size, at => (originals[at].id, ids[at])))
+}
+
+// `new_ids` has the id of each compartment's copy, by its original's.
+fn add_openings(edit tx: Tx, surveyor: Surveyor, originals: [NewOpening], new_ids: Map<Int, Int>) {
+  // Nobody has inspected or repaired a copy, so none keeps water out.
+  claim before Tx.insert_all<Openings, sql.OneOwner, NewRow>(_, _, copies, _) {
+    every it in copies { it.condition is not :watertight }
+  }
+
+  // Each opening is copied once, in order, and joins the copies of its compartments.
+  claim before Tx.insert_all<Openings, sql.OneOwner, NewRow>(_, _, copies, _) {
+    copies.size == originals.size and every at in 0..copies.size {
+      copies[at].opening.name == originals[at].name
+        and copies[at].opening.kind == originals[at].kind
+        and copies[at].opening.height_mm == originals[at].height_mm
+        and new_ids.get(originals[at].compartment_a) == copies[at].opening.compartment_a
+        and new_ids.get(originals[at].compartment_b) == copies[at].opening.compartment_b
+    }
+  }
+
+  claim if succeeds {
+    Tx.insert_all<Openings, sql.OneOwner, NewRow>.calls.size == 1
+  }
+
+  _ = tx.insert_all(surveyor.openings(), originals.map(it => NewRow(in_sister(it, new_ids))))
+}
+
+fn in_sister(original: NewOpening, new_ids: Map<Int, Int>) -> NewOpening {
+  NewOpening {
+    ..copy original,
+    compartment_a: new_ids[original.compartment_a],
+    compartment_b: new_ids[original.compartment_b],
+  }
 }

@@ -44,10 +44,10 @@ claim never uses conditions.set_condition except [conditions.inspect, conditions
 // Only these get the openings to write.
 claim never uses access.Surveyor.openings except [
   openings.add,
-  openings.add_copies,
   openings.correct,
   openings.remove,
   conditions.set_condition,
+  copies.add_openings,
 ]
 
 // Only these get the compartments to write, so no other route can skip the check of a name.
@@ -60,7 +60,7 @@ claim never uses access.Surveyor.compartments except [
 
 // Copies are only added by the handler that checks for a survey that's already begun.
 claim never uses copies.add_compartments except [copies.copy_survey]
-claim never uses openings.add_copies except [copies.copy_survey]
+claim never uses copies.add_openings except [copies.copy_survey]
 
 // Only these get the water height to write.
 claim never uses access.Surveyor.water except [water.set, water.clear]

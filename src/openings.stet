@@ -37,12 +37,21 @@ fn list(party: Party, edit tx: Tx, _: Only<Paging>, paging: Paging, _: NoBody) -
   tx.page<Recorded>(party.openings(), "id", paging.page())
 }
 
-pub data NewOpening is Json {
+// What a surveyor records about an opening, which is also all that a copy keeps of it.
+pub data NewOpening is Json, Row {
   name: Name,
   kind: Kind,
   compartment_a: Int,
   compartment_b: Int,
   height_mm: Height,
+}
+
+// The row that an opening starts with, whether it was recorded or copied.
+pub type NewRow { pub readonly opening: NewOpening, pub readonly condition: Condition }
+pub NewRow is Row
+
+pub fn NewRow.new(take opening: NewOpening) -> NewRow {
+  NewRow { condition: opening.kind.first_condition(), opening }
 }
 
 fn add(surveyor: Surveyor, edit tx: Tx, _: NoQuery, new: NewOpening) -> Created<Recorded> {
@@ -59,11 +68,14 @@ fn add(surveyor: Surveyor, edit tx: Tx, _: NoQuery, new: NewOpening) -> Created<
 
   count = row.required(tx.one<Int>("select count(*) from {surveyor.openings()}"))
   limits.check_quota(count + 1, limits.max_openings)
+
+  // `tx.insert` would take the row whole, but it would need a second statement to get the id.
+  NewRow { opening, condition } = NewRow(new)
   Created(row.required(tx.execute_one<Recorded>("""
     insert into {surveyor.openings()}
       (name, kind, compartment_a, compartment_b, height_mm, condition)
-    values ({new.name}, {new.kind}, {new.compartment_a}, {new.compartment_b}, {new.height_mm},
-      {new.kind.first_condition()})
+    values ({opening.name}, {opening.kind}, {opening.compartment_a}, {opening.compartment_b},
+      {opening.height_mm}, {condition})
     returning *
     """)))
 }
@@ -103,55 +115,4 @@ fn remove(surveyor: Surveyor, edit tx: Tx, id: Int, _: NoQuery, _: NoBody) {
   }
 
   tx.must_change("delete from {surveyor.openings()} where id = {id}")
-}
-
-// ## Copies
-
-// An opening of another vessel, as it was recorded. What was found or repaired there since says
-// nothing of this vessel.
-pub type Original = NewOpening
-
-data Copied is Row {
-  name: Name,
-  kind: Kind,
-  compartment_a: Int,
-  compartment_b: Int,
-  height_mm: Height,
-  condition: Condition,
-}
-
-// `new_ids` has the id of each compartment's copy, by its original's.
-pub fn add_copies(edit tx: Tx, surveyor: Surveyor, originals: [Original], new_ids: Map<Int, Int>) {
-  // Nobody has inspected or repaired a copy, so none keeps water out.
-  claim before Tx.insert_all<Openings, sql.OneOwner, Copied>(_, _, copies, _) {
-    every it in copies { it.condition is not :watertight }
-  }
-
-  // Each opening is copied once, in order, and joins the copies of its compartments.
-  claim before Tx.insert_all<Openings, sql.OneOwner, Copied>(_, _, copies, _) {
-    copies.size == originals.size and every at in 0..copies.size {
-      copies[at].name == originals[at].name
-        and copies[at].kind == originals[at].kind
-        and copies[at].height_mm == originals[at].height_mm
-        and new_ids.get(originals[at].compartment_a) == copies[at].compartment_a
-        and new_ids.get(originals[at].compartment_b) == copies[at].compartment_b
-    }
-  }
-
-  claim if succeeds {
-    Tx.insert_all<Openings, sql.OneOwner, Copied>.calls.size == 1
-  }
-
-  _ = tx.insert_all(surveyor.openings(), originals.map(it => copy_of(it, new_ids)))
-}
-
-fn copy_of(original: Original, new_ids: Map<Int, Int>) -> Copied {
-  Copied {
-    name: original.name,
-    kind: original.kind,
-    compartment_a: new_ids[original.compartment_a],
-    compartment_b: new_ids[original.compartment_b],
-    height_mm: original.height_mm,
-    condition: original.kind.first_condition(),
-  }
 }
