@@ -88,8 +88,6 @@ pub Account is verbs.Caller<Bearer> {
   }
 }
 
-pub fn Account.is_owner(self) -> Bool { @by.role == Int(Role.owner) }
-
 pub check Admin { by: Staff<Bearer> }
 
 pub Admin is verbs.Caller<Bearer> {
@@ -215,10 +213,17 @@ pub fn vessels_of(caller: Account) -> sql.Rows<Vessels> {
   Vessels.readable_in(Parties.tenants_of(caller.by.owner()))
 }
 
+// An owner's account, which may register a vessel. An `Owner` is that of one particular vessel.
+pub check Registrant { by: read SignedIn<Bearer> }
+
+pub fn Account.as_registrant(self) -> Registrant {
+  check_role(@by, :owner)
+  Registrant { by: @by }
+}
+
 // Adds a vessel, with the caller as its owner. Their account stays locked until the commit.
-pub fn add_vessel(edit tx: Tx, caller: Account, name: Str) -> Owner {
+pub fn add_vessel(edit tx: Tx, caller: Registrant, name: Str) -> Owner {
   hold_token(edit tx, caller.by)
-  check_role(caller.by, :owner)
   account = caller.by.owner()
   vessel = Vessels.add_tenant(edit tx, "name = {name}")
   tx.execute("insert into {Parties.writable(vessel)} (account_id) values ({account.id}::bigint)")

@@ -27,17 +27,26 @@ fn list_vessels(caller: Account, _: Only<Paging>, paging: Paging, _: NoBody) -> 
   db.page<Vessel>(access.vessels_of(caller), "id", paging.page())
 }
 
+// This route has its own order of refusals, which is why it reads its inputs itself. After a bad
+// token and a reused `Idempotency-Key`:
+// - an owner is refused for the query, then the body, and then the quota
+// - anyone else is refused for the body, and then their role.
 fn add_vessel(
   caller: Account,
   edit tx: Tx,
   query: http.Later<NoQuery>,
-  new: http.Later<NewVessel>,
+  body: http.Later<NewVessel>,
 ) -> Created<Vessel> {
-  // Anyone else gets their 403 from `access.add_vessel`, whatever their query is.
-  if caller.is_owner() { _ = query.read() }
+  registrant = caller.as_registrant() catch wrong_role {
+    _ = body.read()
+    fail wrong_role
+  }
+
+  _ = query.read()
+  new = body.read()
 
   // This locks the account, so two requests can't both take the last place.
-  owner = access.add_vessel(edit tx, caller, new.read().name)
+  owner = access.add_vessel(edit tx, registrant, new.name)
   count = row.required(tx.one<Int>("select count(*) from {access.vessels_of(caller)}"))
   limits.check_quota(count, limits.max_vessels)
   Created(row.required(tx.one<Vessel>("select * from {owner.party.own_vessel()}")))
