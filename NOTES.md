@@ -33,9 +33,6 @@ These are the ones that neither SPEC.md nor README.md gives.
 - Only the latest water height is kept. Setting the same one again renews `set_by` and `set_at`.
 
 **The survey**
-- A door is anything that's made to be shut, such as a hatch or a valve. It starts as uninspected,
-  and a surveyor's inspection alone can make it watertight. A hole starts as open, and needs a
-  verified repair.
 - A surveyor's latest word on an opening stands, whether that's an inspection or a verification.
   Only the latest inspector and time are kept. A repaired hole that's found open needs a new repair.
 - A repair can only be reported for an opening that lets water through, and one at a time.

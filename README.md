@@ -1,60 +1,126 @@
 # Flood Paths Aboard
 
-An HTTP service on Postgres that follows the openings between a vessel's compartments, to find how
-high water must rise to spread, which repair helps most, and which openings to seal together.
+Bulkheads are meant to keep a leak in one compartment of a vessel, but small holes and doors let the
+water through. This HTTP service follows those openings. It tells an owner how high the water must
+rise to reach essential machinery, which single repair helps most, and which openings to seal
+together to keep the machinery dry.
 
-Surveyors record compartments and openings, boatyards report repairs, and owners get the findings.
-Heights are whole millimeters above the baseline of a level vessel, to an opening's lowest edge.
+Surveyors record the compartments and openings, and boatyards report repairs. The vessel is taken to
+be level, and every height is in whole millimeters above its baseline. The data is kept in Postgres.
 
-## Running it
-With Postgres 14 or later installed, `ADMIN_TOKEN=choose-a-long-secret stet run` serves it at
-127.0.0.1:8080 on a development database. `stet release` builds it into out/. That program reads
-DATABASE_URL, ADMIN_TOKEN (16 bytes or more), HOST, PORT and HOSTS (the names that it answers to),
-and creates its own tables.
+Try [a small survey](#a-small-survey) first. The [reference](#reference) comes after it. Before you
+rely on an answer, read the [warnings](#warnings) and
+[what is proved](#what-is-proved-and-what-is-only-tested).
 
-While it runs on a new database, this surveys a small vessel, repairs it and copies its survey:
+## A small survey
+You need Stet, Postgres 14 or later, and curl 7.82 or later. This command starts the service at
+127.0.0.1:8080, on a development database:
 
 ```sh
-api() { curl -s -X "$2" "127.0.0.1:8080$3" -H "Authorization: Bearer $1" ${4:+--json "$4"}; echo; }
+ADMIN_TOKEN=choose-a-long-secret stet run
+```
+
+Run the rest in a second terminal. The ids below assume that the database is new. First the admin
+adds an owner and a surveyor, who become accounts 2 and 3, and gives each a token.
+
+```sh
+api() { curl -s -X "$2" "127.0.0.1:8080$3" -H "Authorization: Bearer $1" --json "${4-}"; echo; }
 join() {
   api choose-a-long-secret POST /accounts "{\"name\":\"$2\",\"role\":\"$3\"}" > /dev/null
   api choose-a-long-secret POST "/accounts/$1/token" | cut -d'"' -f4
 }
-owner=$(join 2 Aroha owner); surveyor=$(join 3 Sam surveyor); yard=$(join 4 Westhaven boatyard)
+owner=$(join 2 Aroha owner)
+surveyor=$(join 3 Sam surveyor)
+```
 
+The owner registers a vessel and engages the surveyor. The surveyor records a hold and an engine
+room, and the two openings between them. An opening's height is that of its lowest edge.
+
+```sh
 api $owner POST /vessels '{"name":"Tui"}'
 api $owner PUT /vessels/1/parties/3
-api $owner PUT /vessels/1/parties/4
 api $surveyor POST /vessels/1/compartments '{"name":"Hold"}'
 api $surveyor POST /vessels/1/compartments '{"name":"Engine room","essential_machinery":"Engine"}'
 api $surveyor POST /vessels/1/openings \
   '{"name":"Cable hole","kind":"hole","compartment_a":1,"compartment_b":2,"height_mm":400}'
 api $surveyor POST /vessels/1/openings \
   '{"name":"Aft door","kind":"door","compartment_a":1,"compartment_b":2,"height_mm":1500}'
+```
 
-api $owner GET '/vessels/1/findings?leak=1'  # The engine room floods at 400 mm.
-api $owner GET '/vessels/1/ranking?leak=1'   # Sealing the cable hole gains 1100 mm.
-api $surveyor PUT /vessels/1/water '{"height_mm":1800}'
-api $owner GET '/vessels/1/plan?leak=1'      # Repair the cable hole, and inspect the aft door.
+### Where would a leak spread?
+The *findings* say how high the water must rise to reach each other compartment. Here the leak is in
+compartment 1, the hold.
+
+```sh
+api $owner GET '/vessels/1/findings?leak=1'
+```
+```json
+{"leak":1,"water_mm":null,"compartments":[
+  {"compartment_id":2,"name":"Engine room","essential_machinery":"Engine","flood_height_mm":400,
+   "floods":null,"path":[{"opening_id":1,"height_mm":400,"into_compartment_id":2}]}]}
+```
+
+The engine room floods once the water reaches 400 mm, through opening 1, the cable hole. `water_mm`
+and `floods` are null because the surveyor hasn't said how high the water could really get.
+
+### Which repair helps most?
+The *ranking* says what sealing each opening alone would gain, and puts the best first.
+
+```sh
+api $owner GET '/vessels/1/ranking?leak=1'
+```
+```json
+{"leak":1,"water_mm":null,"repairs":[
+  {"opening_id":1,"name":"Cable hole","height_mm":400,"gain":{"threats_removed":0,"rise_mm":1100}},
+  {"opening_id":2,"name":"Aft door","height_mm":1500,"gain":{"threats_removed":0,"rise_mm":0}}]}
+```
+
+With the cable hole sealed, the water would have to rise 1,100 mm further. That wouldn't remove the
+threat to the engine, because a door that nobody has inspected counts as open.
+
+### What would keep the engine dry?
+The *plan* lists the least work that keeps the machinery dry up to some height, here 1,800 mm.
+
+```sh
+api $owner GET '/vessels/1/plan?leak=1&water_mm=1800'
+```
+```json
+{"leak":1,"water_mm":1800,"jobs":[
+  {"opening_id":1,"name":"Cable hole","compartment_a":1,"compartment_b":2,"height_mm":400,
+   "job":"repair"},
+  {"opening_id":2,"name":"Aft door","compartment_a":1,"compartment_b":2,"height_mm":1500,
+   "job":"inspect"}],
+ "still_floods":[]}
+```
+
+The hole has to be repaired, and the door has to be inspected and found watertight.
+
+### Making a repair
+The owner engages a boatyard, which reports its repair. The findings only change once a surveyor has
+verified it.
+
+```sh
+yard=$(join 4 Westhaven boatyard)
+api $owner PUT /vessels/1/parties/4
 api $yard POST /vessels/1/repairs '{"opening_id":1,"description":"Fitted a gland"}'
 api $surveyor POST /vessels/1/repairs/1/verify
-api $owner GET '/vessels/1/findings?leak=1'  # Now it floods at 1500 mm, by the uninspected door.
-api $owner GET '/vessels/1/plan?leak=1'      # So one job is left.
-
-api $owner POST /vessels '{"name":"Kea"}'
-api $owner PUT /vessels/2/parties/3
-api $surveyor POST /vessels/2/copy '{"from":1}'  # {"compartments":2,"openings":2}
-api $owner GET '/vessels/2/findings?leak=3'      # Kea hasn't been repaired, so it floods at 400 mm.
+api $owner GET '/vessels/1/findings?leak=1'
 ```
 
-That last plan is:
+The last reply says that the engine room now floods at 1,500 mm, through the door.
 
 ```json
-{"leak":1,"water_mm":1800,"jobs":[{"opening_id":2,"name":"Aft door","compartment_a":1,
-  "compartment_b":2,"height_mm":1500,"job":"inspect"}],"still_floods":[]}
+{"leak":1,"water_mm":null,"compartments":[
+  {"compartment_id":2,"name":"Engine room","essential_machinery":"Engine","flood_height_mm":1500,
+   "floods":null,"path":[{"opening_id":2,"height_mm":1500,"into_compartment_id":2}]}]}
 ```
 
-## Routes
+## Reference
+### Settings
+`stet release` builds the service into out/. That program reads DATABASE_URL, ADMIN_TOKEN (16 bytes
+or more), HOST, PORT and HOSTS (the names that it answers to), and creates its own tables.
+
+### Routes
 | Route | Who | Body |
 |-|-|-|
 | `GET`, `POST /accounts` | admin | `name`, `role` (`owner`, `surveyor`, `boatyard` or `admin`) |
@@ -88,46 +154,7 @@ A list has up to 500 `items`, or fewer with `?limit=`. To get the rest, pass its
 A write that's sent again with the same `Idempotency-Key` header is only done once, apart from
 replacing a token. A key is remembered for a day, and a repeat after that is done again.
 
-**What a route doesn't take is refused.** A name in the query that it doesn't know gets 400
-`unknown_name`, with that name as its `field`, as in a body. Only the plan takes `water_mm`. A route
-that takes no body gives 400 for one, unless it's empty or an empty JSON object. Those two refusals
-come after the checks of who may call the route, and don't apply to `/healthz`.
-
-**A compartment's name** has to differ from the others in its vessel. Two names are the same if they
-differ only in:
-- invisible characters that Unicode calls default-ignorable, such as a zero-width space
-- upper and lower case
-- white space at either end
-- the length or kind of a run of white space inside them, such as a tab or a no-break space
-- whether an accented letter was typed as one character or two.
-
-Any other difference counts, including an accent. Letters that merely look alike, such as Latin and
-Cyrillic "o", still differ. Recording or renaming a compartment to another's name gets 409
-`name_taken`, with the other's id and name in the message, and nothing is saved. A compartment may
-take another spelling of its own name. Names are kept and shown as typed.
-
-One room under two different names, such as "Hold" and "Fish hold", can't be noticed. If its
-openings are split between them, the findings and the plan miss the paths through it. The same goes
-for twins that are already stored, such as "Hold" and "Hold ". They stay as two compartments, and
-can be corrected, but any new name has to obey the rule.
-
-**An inspection that finds an opening open** also rejects its waiting repair, so the yard can report
-a new one. The inspector and the inspection's time are the decision's, and `rejected_because` is
-"Found open at inspection". Finding a door watertight leaves its repair waiting.
-
-A stored repair may still be waiting though its opening was found open after the report. The plan
-lists it as `verify`, but verifying it gets 409 `found_open_since`. Reject it, or inspect again.
-
-**A copy** starts a sister vessel's survey from another's. The sister gets every compartment and
-opening, in the same order and under new ids, and the reply counts the `compartments` and
-`openings`. Its holes start as open and its doors as uninspected, whatever was found or repaired in
-the first vessel. It gets no repairs, and keeps its own name, parties and water height. The sister's
-surveyor is refused for the first of these that applies, and nothing is saved:
-- 400 if `from` is missing, isn't a whole number that fits in 64 bits, or is the sister itself
-- 404 if it isn't a vessel that they're engaged for
-- 409 `survey_exists` if the sister has a compartment
-- 409 `name_taken` if the first vessel has stored twins. The message says which, so rename one.
-
+### The water height and the three reports
 **The water height** is the highest that water could stand inside the vessel, as its surveyor
 judges. Water passes an opening that's at or below it. `/water` gives its `height_mm`, `set_by` and
 `set_at`, and the findings and the ranking give it as `water_mm`. All are null until it's set.
@@ -153,7 +180,55 @@ compartments that still flood.
 - `water_mm` in the query tries another height, and saves nothing. With neither that nor a saved
   height, the plan gets 409 `no_water_height`.
 
-## Limits
+### Inspections and repairs
+A *door* is anything that's made to be shut, such as a hatch or a valve. It starts as uninspected,
+and a surveyor's inspection is enough to make it watertight. A *hole* starts as open, and needs a
+verified repair.
+
+An inspection that finds an opening open also rejects its waiting repair, so the yard can report
+a new one. The inspector and the inspection's time are the decision's, and `rejected_because` is
+"Found open at inspection". Finding a door watertight leaves its repair waiting.
+
+A stored repair may still be waiting though its opening was found open after the report. The plan
+lists it as `verify`, but verifying it gets 409 `found_open_since`. Reject it, or inspect again.
+
+### Copying a survey
+A copy starts a sister vessel's survey from another's. The sister gets every compartment and
+opening, in the same order and under new ids, and the reply counts the `compartments` and
+`openings`. Its holes start as open and its doors as uninspected, whatever was found or repaired in
+the first vessel. It gets no repairs, and keeps its own name, parties and water height. The sister's
+surveyor is refused for the first of these that applies, and nothing is saved:
+- 400 if `from` is missing, isn't a whole number that fits in 64 bits, or is the sister itself
+- 404 if it isn't a vessel that they're engaged for
+- 409 `survey_exists` if the sister has a compartment
+- 409 `name_taken` if the first vessel has stored twins. The message says which, so rename one.
+
+### Compartments' names
+A compartment's name has to differ from the others in its vessel. Two names are the same if they
+differ only in:
+- invisible characters that Unicode calls default-ignorable, such as a zero-width space
+- upper and lower case
+- white space at either end
+- the length or kind of a run of white space inside them, such as a tab or a no-break space
+- whether an accented letter was typed as one character or two.
+
+Any other difference counts, including an accent. Letters that merely look alike, such as Latin and
+Cyrillic "o", still differ. Recording or renaming a compartment to another's name gets 409
+`name_taken`, with the other's id and name in the message, and nothing is saved. A compartment may
+take another spelling of its own name. Names are kept and shown as typed.
+
+One room under two different names, such as "Hold" and "Fish hold", can't be noticed. If its
+openings are split between them, the findings and the plan miss the paths through it. The same goes
+for twins that are already stored, such as "Hold" and "Hold ". They stay as two compartments, and
+can be corrected, but any new name has to obey the rule.
+
+### What a route doesn't take
+A name in the query that the route doesn't know gets 400 `unknown_name`, with that name as its
+`field`, as in a body. Only the plan takes `water_mm`. A route that takes no body gives 400 for one,
+unless it's empty or an empty JSON object. Those two refusals come after the checks of who may call
+the route, and don't apply to `/healthz`.
+
+## Warnings
 - **An unfinished survey can look like a safe vessel.** The reports only know what's been recorded.
   A compartment whose openings are missing is called dry, and an empty survey's plan has no jobs.
 - **The reports leave out machinery in the leak's own compartment.** For a leak in the engine room,
@@ -279,7 +354,7 @@ tested, and one that didn't would get a 500.
   later work changes the other vessel. Each drawn run ends with a copy, and goes on in the sister.
   Copies also race each other, a new compartment, a change to the first vessel and a dismissal.
 - Who may see and change what, on every route, and that no reply to an outsider depends on what a
-  survey says. That leaves out how long a reply takes, and the gaps between ids (see Limits).
+  survey says. That leaves out how long a reply takes, and the gaps between ids (see Warnings).
 - That each account has one working token, that no route serves one that was replaced while the
   request was on its way, and that nothing is saved under it afterward.
 - The largest vessel, whose findings and ranking each take about 0.1 s, and its plan under that. The
