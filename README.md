@@ -167,14 +167,16 @@ if it stays dry. One that holds essential machinery also has the `path` that the
 A *threat* is a leak in one compartment that can reach essential machinery in another. Repairs rank
 by `threats_removed`, and then by `rise_mm`, the total rise in the remaining threats' flood heights.
 Without `leak`, it counts a leak in each compartment. With a water height, only the threats at or
-below it count, so a repair that lifts one above it removes it.
+below it count, so a repair that lifts one above it removes it. Ties go to the lower opening, and
+then to the earlier record.
 
 **The plan** lists the openings that must all become watertight to leave no threat at or below the
 water height. It covers the `leak` that's named, or else a leak in any one compartment. Of the plans
 that would do, it has the fewest `repair` jobs, then the fewest jobs, and then the fewest
 compartments that still flood.
-- `jobs` has the lowest opening first. Its `job` is `verify` if a repair of it is waiting for a
-  decision, or else `inspect` if it's an uninspected door, and otherwise `repair`.
+- `jobs` has the lowest opening first, and then the earlier record. Its `job` is `verify` if a
+  repair of it is waiting for a decision, or else `inspect` if it's an uninspected door, and
+  otherwise `repair`.
 - `still_floods` has the other compartments that the leak would flood afterward, and is null without
   `leak`.
 - `water_mm` in the query tries another height, and saves nothing. With neither that nor a saved
@@ -193,11 +195,11 @@ A stored repair may still be waiting though its opening was found open after the
 lists it as `verify`, but verifying it gets 409 `found_open_since`. Reject it, or inspect again.
 
 ### Copying a survey
-A copy starts a sister vessel's survey from another's. The sister gets every compartment and
-opening, in the same order and under new ids, and the reply counts the `compartments` and
-`openings`. Its holes start as open and its doors as uninspected, whatever was found or repaired in
-the first vessel. It gets no repairs, and keeps its own name, parties and water height. The sister's
-surveyor is refused for the first of these that applies, and nothing is saved:
+A copy starts a sister vessel's survey from another's, as that stood at one moment. The sister gets
+every compartment and opening, in the same order and under new ids, and the reply counts the
+`compartments` and `openings`. Its holes start as open and its doors as uninspected, whatever was
+found or repaired in the first vessel. It gets no repairs, and keeps its own name, parties and water
+height. The sister's surveyor is refused for the first of these that applies, and nothing is saved:
 - 400 if `from` is missing, isn't a whole number that fits in 64 bits, or is the sister itself
 - 404 if it isn't a vessel that they're engaged for
 - 409 `survey_exists` if the sister has a compartment
@@ -261,103 +263,73 @@ the route, and don't apply to `/healthz`.
   34 MB, so a party who asks for them and doesn't read them can hold a quarter of the server's
   memory. An admin issues every account, and can end its access by replacing its token.
 
-## What's proved, and what isn't
-**Proved of the findings,** for any compartments and openings that the calculation is given,
-whenever it returns:
-- Every other compartment is listed once, the first to flood first, and nothing else is listed.
-- No path floods a compartment lower than its finding says, and no path at all reaches one that's
-  called dry.
-- Each flood height is exactly the highest opening of a real path, and for essential machinery that
-  path is the one shown.
-- A path may use any opening that isn't watertight, so an uninspected door counts as open.
-- `floods` is true exactly if the flood height is at or below the water height, and is null if
-  there's none.
+## What is proved, and what is only tested
+A proof covers every input, and a test covers only those that it tries. In short, the calculations
+behind the findings, the ranking and the plan are proved for whatever survey they're given. Reading
+that survey from the database, handing it over with the right leak and water height, and writing the
+reply are only tested.
 
-**Proved of the ranking,** on the same terms:
-- It lists each opening that isn't watertight once, and no other.
-- Each gain is exactly the difference between the findings with that opening and without it: the
-  threats that are gone, and the total rise in the rest. With a water height, only the threats at or
-  below it count. No repair lowers a flood height.
-- No repair ranks below one that gains less. Ties go to the lower opening, then the earlier record.
+Each row is one of the rules that must always hold, which [NOTES.md](NOTES.md) gives in full.
 
-**Proved of the plan,** on the same terms:
-- Once all its openings are watertight, no leak that it covers reaches essential machinery in
-  another compartment at its water height.
-- No other set of openings that would do so needs fewer repairs, or as many repairs and fewer jobs.
-  For a named leak, no set that ties on both keeps a compartment dry that this plan lets flood.
-- `still_floods` has exactly the other compartments that the leak would then flood.
-- Each job shows its opening as recorded, with the right `job`. The lowest comes first, and then the
-  earlier record.
+| Rule | Proved | Only tested |
+|-|-|-|
+| 1. Nothing floods lower than the findings say. | **The calculation is.** No path reaches a compartment below its flood height, and none reaches a dry one. | It's given the whole survey. |
+| 2. Every path is real. | **The calculation is.** Each flood height is exactly the highest opening of a real path, which is the one shown for essential machinery. | The reply shows what was calculated. |
+| 3. An uninspected door counts as open. | **The calculation is.** Water may use any opening that isn't watertight. | A new door is saved as uninspected. |
+| 4. A repair counts only once it's verified. | **Part is.** Only an inspection or a verification takes the step that sets an opening's condition. The findings and the ranking don't read repairs. | Each step saves what it should. |
+| 5. A repair gains what the ranking says. | **The calculation is.** Each gain is exactly the difference that sealing the opening makes to the threats at or below any water height. No repair ranks below one that gains less. | It's given the saved water height. |
+| 6. Only parties see a vessel, and only surveyors change its survey. | **Nothing is.** | Every route keeps vessels apart and each role to its job. No reply to an outsider depends on a survey, apart from its timing and the gaps between ids. |
+| 7. A replaced token saves nothing more. | **Nothing is.** | Each account has one working token, and no route serves one that was replaced while its request was on the way. |
+| 8. No request makes two compartments' names the same. | **Part is.** Every new, changed or copied name goes through a check. | The checks give the right answer. |
+| 9. Stored surveys keep their reports. | **Nothing is.** | An earlier build's survey, which has twins, keeps its findings and ranking through an upgrade. A stored repair keeps its job in the plan. |
+| 10. Writes to a vessel take turns. | **Nothing is.** | Two surveyors race over names, compartments, openings, inspections, repairs, copies and the water height. |
+| 11. The plan keeps the machinery dry. | **The calculation is,** with the check described below. Once its openings are watertight, no leak that it covers reaches essential machinery in another compartment at its water height. | It's given the right water height. |
+| 12. No plan needs less work. | **The calculation is,** with the same check. No other plan that would do has fewer repairs, or as many repairs and fewer jobs. | It's told which repairs are waiting. |
+| 13. A copy is saved whole, and only to an empty vessel. | **Part is.** A copy adds nothing until it has passed the check for an empty sister, and fails if adding its compartments or its openings does. | That check gives the right answer, the sister gets the whole survey as it was at one moment, and a crash leaves all of it or none. |
+| 14. A copy and its first vessel stay apart. | **Nothing is.** | Neither copying nor later work changes the other vessel. |
+| 15. A route refuses what it doesn't take. | **Nothing is.** | Every route refuses stray bodies and query names, and saves nothing. |
+| 16. An earlier repair can't seal an opening that's found open. | **Part is.** No opening is saved as found open unless the same transaction has looked for its waiting repair, and rejected any that it found. | It finds the right repair, even in a race, and a stored repair that outlasted an inspection can't be verified. |
 
-For a named leak, a library searches for where to stop the water, and its answer is checked on every
-call. What's proved is that an answer which passes gives such a plan. That it always passes is only
-tested, and one that didn't would get a 500.
+For a plan with a named leak, a library searches for where to stop the water, and its answer is
+checked on every call. What's proved is that an answer which passes gives such a plan. That it
+always passes is only tested, and one that didn't would get a 500.
 
-**Proved of the routes,** as to which steps they take, but not what each step's SQL does:
-- Only inspecting an opening, or verifying its repair, takes the step that sets its condition. An
-  inspection sets what the surveyor found.
-- No opening is saved as found open unless the same transaction has looked for a waiting repair, and
-  rejected any that it found. That it finds the right one is only tested.
-- The only other steps that write an opening are recording, correcting, copying and removing it. A
-  correction keeps its condition, and reporting or rejecting a repair doesn't write it at all.
-- Only the steps that set and clear the water height write it.
-- The findings and the ranking don't read repairs.
-- The only steps that write a compartment are recording, correcting, copying and removing it. A new
-  or changed name goes through the check for a taken name, and a copy's names through the check for
-  twins.
-- A copy adds nothing until it has passed the check that the sister is empty. It fails if adding
-  either its compartments or its openings does.
-- No copied opening starts as watertight.
+### What else is proved
+- The findings list every other compartment once, in the order that they flood, and `floods` follows
+  the water height as the reference says.
+- The ranking lists each opening that isn't watertight once, and no other. No repair lowers a flood
+  height, and ties are broken as the reference says.
+- The plan shows each opening as recorded, in order and with the right `job`. `still_floods` has
+  exactly the other compartments that would flood. For a named leak, no plan that ties on repairs
+  and jobs keeps one of them dry.
+- An inspection sets the condition that the surveyor found, and a correction keeps it. Only setting
+  and clearing the water height take the steps that write it.
 - The step that saves a copy's openings keeps all that it's given, in order, with the same names,
-  kinds and heights. That the sister gets each of the first vessel's openings exactly once is only
-  tested.
+  kinds and heights. None of them starts as watertight.
 
-**Where the proofs stop.**
-- The findings, the ranking and the plan are proved for what they're given. Reading the survey,
-  handing it over whole with the right leak and water height, and writing the reply are only tested.
+### Where the proofs stop
 - No proof rules out a panic or a time limit, which gets a 500 and no answer.
-- The checks for a taken name, for twins and for an empty sister are proved to be made. That they
-  give the right answer is only tested.
-- The proofs don't rule out every extra step in a route. For example, it's only tested that a copy
-  leaves the sister's water height alone. Nor do they say which URL leads to which route.
+- A proof about a route says which steps it takes, and not what their SQL does, or which URL leads
+  to it. Nor does it rule out every extra step. For example, it's only tested that a copy leaves the
+  sister's water height alone.
 - The routes' proofs trust src/access.stet to name the right tables, and wouldn't cover a new
   function there that reached every vessel's rows.
 
-**Checked as it runs:**
-- By the database, at each commit: a hole only becomes watertight in the transaction that verifies a
-  repair of it, so an old repair can't close it again. Verifying a repair leaves its opening
-  watertight. Only a surveyor's account can be named as deciding a repair, and a decision is final.
-- By the database: no token is stored for the first admin.
-- On each verification: the opening's latest inspection didn't find it open after the report.
-- On each signed-in request: its token is still the account's once the body has arrived.
-- By the ranking, on each call: the compartments and openings come in order of id, with no repeats.
-  The plan checks that of the openings.
+### What is checked as it runs
+- The database only lets a hole become watertight in the transaction that verifies a repair of it,
+  and makes sure that a verification leaves its opening watertight. It also checks that only a
+  surveyor decides a repair, that a decision is final, and that the first admin has no stored token.
+- Each signed-in request's token is checked again once its body has arrived.
+- The ranking checks that its compartments and openings come in order of id, with no repeats, as its
+  proofs assume. The plan checks that of its openings.
 
-**Only tested:**
-- Reading the survey, what each statement saves, and writing the replies. The server is compared
-  with a plain model after each step of drawn runs of recording, inspecting, correcting, removing,
-  repairing and setting the water height, on a vessel of four compartments.
-- Which water height a plan uses, which repairs it finds waiting, and the order of `still_floods`.
-- That a new door is saved as uninspected, and that valid requests are accepted.
-- That every route refuses a body or a query name that it doesn't take, after the checks of who is
-  calling, and saves nothing.
-- That no repair seals an opening which was found open after its report, in the drawn runs and in
-  races with a verification and a report.
-- Which names count as the same, in drawn runs of recording, renaming and removing compartments, and
-  that stored twins keep their findings and ranking.
-- That writes to a vessel take turns, by races between two surveyors: for a name, for the last
-  compartment, over an opening's compartment, and over a repair, an inspection or the water height.
-- A crash during a verification, an inspection or a copy, which is saved whole or not at all.
-- That a copy has every compartment, with its essential machinery, and that each copied opening
-  joins the right two.
-- That a copy has the first vessel's survey as it was at one moment, and that neither the copy nor
-  later work changes the other vessel. Each drawn run ends with a copy, and goes on in the sister.
-  Copies also race each other, a new compartment, a change to the first vessel and a dismissal.
-- Who may see and change what, on every route, and that no reply to an outsider depends on what a
-  survey says. That leaves out how long a reply takes, and the gaps between ids (see Warnings).
-- That each account has one working token, that no route serves one that was replaced while the
-  request was on its way, and that nothing is saved under it afterward.
-- The largest vessel, whose findings and ranking each take about 0.1 s, and its plan under that. The
-  test allows a plan 2 seconds. Checking a name against its 1,000 compartments takes about 10 ms, or
-  0.1 s if their names are built to be slow to compare. Copying it takes under a second, and the
-  test allows 5. That test needs `psql` on the PATH.
+### How it's tested
+The tests run the real server on Postgres. They draw random runs of survey work on a vessel of four
+compartments, and compare the server with a slow, plain model after each step. Others crash it
+during a verification, an inspection or a copy.
+
+A script, which needs `psql` on the PATH, tries the largest vessel. Its findings, ranking and plan
+each take about 0.1 s or less, and copying it takes under a second. The script allows 2 seconds for
+a plan and 5 for a copy.
+
+To check everything, run `stet prove --thorough` and then `stet test --thorough --scripts`.
