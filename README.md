@@ -194,17 +194,6 @@ a new one. The inspector and the inspection's time are the decision's, and `reje
 A stored repair may still be waiting though its opening was found open after the report. The plan
 lists it as `verify`, but verifying it gets 409 `found_open_since`. Reject it, or inspect again.
 
-### Copying a survey
-A copy starts a sister vessel's survey from another's, as that stood at one moment. The sister gets
-every compartment and opening, in the same order and under new ids, and the reply counts the
-`compartments` and `openings`. Its holes start as open and its doors as uninspected, whatever was
-found or repaired in the first vessel. It gets no repairs, and keeps its own name, parties and water
-height. The sister's surveyor is refused for the first of these that applies, and nothing is saved:
-- 400 if `from` is missing, isn't a whole number that fits in 64 bits, or is the sister itself
-- 404 if it isn't a vessel that they're engaged for
-- 409 `survey_exists` if the sister has a compartment
-- 409 `name_taken` if the first vessel has stored twins. The message says which, so rename one.
-
 ### Compartments' names
 A compartment's name has to differ from the others in its vessel. Two names are the same if they
 differ only in:
@@ -223,6 +212,17 @@ One room under two different names, such as "Hold" and "Fish hold", can't be not
 openings are split between them, the findings and the plan miss the paths through it. The same goes
 for twins that are already stored, such as "Hold" and "Hold ". They stay as two compartments, and
 can be corrected, but any new name has to obey the rule.
+
+### Copying a survey
+A copy starts a sister vessel's survey from another's, as that stood at one moment. The sister gets
+every compartment and opening, in the same order and under new ids, and the reply counts the
+`compartments` and `openings`. Its holes start as open and its doors as uninspected, whatever was
+found or repaired in the first vessel. It gets no repairs, and keeps its own name, parties and water
+height. The sister's surveyor is refused for the first of these that applies, and nothing is saved:
+- 400 if `from` is missing, isn't a whole number that fits in 64 bits, or is the sister itself
+- 404 if it isn't a vessel that they're engaged for
+- 409 `survey_exists` if the sister has a compartment
+- 409 `name_taken` if the first vessel has stored twins. The message says which, so rename one.
 
 ### What a route doesn't take
 A name in the query that the route doesn't know gets 400 `unknown_name`, with that name as its
@@ -271,24 +271,24 @@ reply are only tested.
 
 Each row is one of the rules that must always hold, which [NOTES.md](NOTES.md) gives in full.
 
-| Rule | Proved | Only tested |
+| Rule | What is proved | What is only tested |
 |-|-|-|
-| 1. Nothing floods lower than the findings say. | **The calculation is.** No path reaches a compartment below its flood height, and none reaches a dry one. | It's given the whole survey. |
-| 2. Every path is real. | **The calculation is.** Each flood height is exactly the highest opening of a real path, which is the one shown for essential machinery. | The reply shows what was calculated. |
-| 3. An uninspected door counts as open. | **The calculation is.** Water may use any opening that isn't watertight. | A new door is saved as uninspected. |
-| 4. A repair counts only once it's verified. | **Part is.** Only an inspection or a verification takes the step that sets an opening's condition. The findings and the ranking don't read repairs. | Each step saves what it should. |
-| 5. A repair gains what the ranking says. | **The calculation is.** Each gain is exactly the difference that sealing the opening makes to the threats at or below any water height. No repair ranks below one that gains less. | It's given the saved water height. |
-| 6. Only parties see a vessel, and only surveyors change its survey. | **Nothing is.** | Every route keeps vessels apart and each role to its job. No reply to an outsider depends on a survey, apart from its timing and the gaps between ids. |
-| 7. A replaced token saves nothing more. | **Nothing is.** | Each account has one working token, and no route serves one that was replaced while its request was on the way. |
-| 8. No request makes two compartments' names the same. | **Part is.** Every new, changed or copied name goes through a check. | The checks give the right answer. |
-| 9. Stored surveys keep their reports. | **Nothing is.** | An earlier build's survey, which has twins, keeps its findings and ranking through an upgrade. A stored repair keeps its job in the plan. |
-| 10. Writes to a vessel take turns. | **Nothing is.** | Two surveyors race over names, compartments, openings, inspections, repairs, copies and the water height. |
-| 11. The plan keeps the machinery dry. | **The calculation is,** with the check described below. Once its openings are watertight, no leak that it covers reaches essential machinery in another compartment at its water height. | It's given the right water height. |
-| 12. No plan needs less work. | **The calculation is,** with the same check. No other plan that would do has fewer repairs, or as many repairs and fewer jobs. | It's told which repairs are waiting. |
-| 13. A copy is saved whole, and only to an empty vessel. | **Part is.** A copy adds nothing until it has passed the check for an empty sister, and fails if adding its compartments or its openings does. | That check gives the right answer, the sister gets the whole survey as it was at one moment, and a crash leaves all of it or none. |
-| 14. A copy and its first vessel stay apart. | **Nothing is.** | Neither copying nor later work changes the other vessel. |
-| 15. A route refuses what it doesn't take. | **Nothing is.** | Every route refuses stray bodies and query names, and saves nothing. |
-| 16. An earlier repair can't seal an opening that's found open. | **Part is.** No opening is saved as found open unless the same transaction has looked for its waiting repair, and rejected any that it found. | It finds the right repair, even in a race, and a stored repair that outlasted an inspection can't be verified. |
+| 1. Nothing floods lower than the findings say. | **The calculation is proved.** No path reaches a compartment below its flood height, and none reaches a dry one. | The calculation gets the whole survey. |
+| 2. Every path is real. | **The calculation is proved.** Each flood height is exactly the highest opening of a real path, which is the one shown for essential machinery. | The reply shows what was calculated. |
+| 3. An uninspected door counts as open. | **The calculation is proved.** Water may use any opening that isn't watertight. | A new door is saved as uninspected. |
+| 4. A repair counts only once it's verified. | **Part is proved.** Only an inspection or a verification takes the step that sets an opening's condition. The findings and the ranking don't read repairs. | Each step saves what it should. For a hole, the database also checks the rule at every commit. |
+| 5. A repair gains what the ranking says. | **The calculation is proved.** Each gain is exactly the difference that sealing the opening makes to the threats at or below any water height. No repair ranks below one that gains less. | The calculation gets the saved water height. |
+| 6. Only parties see a vessel, and only surveyors change its survey. | None of it is proved. | Every route keeps vessels apart and each role to its job. No reply to an outsider depends on a survey, apart from its timing and the gaps between ids. |
+| 7. A replaced token saves nothing more. | None of it is proved. | Each account has one working token, and no route serves one that was replaced while its request was on the way. |
+| 8. No request makes two compartments' names the same. | **Part is proved.** Every new, changed or copied name goes through a check. | The checks give the right answer. |
+| 9. Stored surveys keep their reports. | None of it is proved. | An earlier build's survey, which has twins, keeps its findings and ranking through an upgrade. A stored repair keeps its job in the plan. |
+| 10. Writes to a vessel take turns. | None of it is proved. | Two surveyors race over names, compartments, openings, inspections, repairs, copies and the water height. |
+| 11. The plan keeps the machinery dry. | **The calculation is proved,** with the check described below. Once its openings are watertight, no leak that it covers reaches essential machinery in another compartment at its water height. | The calculation gets the right water height. |
+| 12. No plan needs less work. | **The calculation is proved,** with the same check. No other plan that would do has fewer repairs, or as many repairs and fewer jobs. | The calculation is told which repairs are waiting. |
+| 13. A copy is saved whole, and only to an empty vessel. | **Part is proved.** A copy adds nothing until it has passed the check for an empty sister, and fails if adding its compartments or its openings does. | That check gives the right answer, the sister gets the whole survey as it was at one moment, and a crash leaves all of it or none. |
+| 14. A copy and its first vessel stay apart. | None of it is proved. | Neither copying nor later work changes the other vessel. |
+| 15. A route refuses what it doesn't take. | None of it is proved. | Every route refuses stray bodies and query names, and saves nothing. |
+| 16. An earlier repair can't seal an opening that's found open. | **Part is proved.** No opening is saved as found open unless the same transaction has looked for its waiting repair, and rejected any that it found. | The inspection finds the right repair, even in a race, and a stored repair that outlasted an inspection can't be verified. |
 
 For a plan with a named leak, a library searches for where to stop the water, and its answer is
 checked on every call. What's proved is that an answer which passes gives such a plan. That it
