@@ -20,7 +20,7 @@ test "only an owner registers a vessel, and only its parties see it" {
   })
 }
 
-test "POST /vessels checks an owner's query before the body, and anyone else's body before the role" {
+test "POST /vessels checks an owner's query first, and anyone else's body" {
   with_server(() => {
     ship = fleet.add_launch().ship
     (url, good) = ("/vessels?x=1", `{"name":"Kea"}`)
